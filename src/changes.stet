@@ -1,0 +1,63 @@
+// What the table holds, what the log holds, and what a run of logged changes means.
+
+// A subscriber's id is their place in the table, counting from 0.
+pub type Id = Size
+
+// A change's place among all that were ever committed, counting from 1. A table is "at position n"
+// when it has had the first n changes.
+pub type Position = Size
+
+// The digits of an international (E.164) number, of which there are at most 15.
+pub type PhoneNumber = Int where 1 <= it <= 999_999_999_999_999
+
+pub const max_count = 9_223_372_036_854_775_807
+pub type Count = Int where 0 <= it <= max_count
+
+pub data Row { number: PhoneNumber, counter: Count }
+
+// One side of a swap, with the number that this subscriber ends up with. The log has to say what
+// that is: the other side's section may have been copied later, when it no longer had the number.
+pub data Half { id: Id, number: PhoneNumber }
+
+pub type Change =
+  | join(id: Id, number: PhoneNumber)
+  | increment(id: Id, amount: Count)
+  | swap(first: Half, second: Half)
+
+// The rest of this file defines the table that `changes` produce, one after another, from `base`.
+// The live table and recovery are both proved against it, and neither calls it.
+
+pub spec fn size_after(base: [Row], changes: [Change]) -> Int {
+  last = changes.last() else return base.size
+  before = size_after(base, changes[..changes.size - 1])
+  if last is :join(id, _) { max(before, id + 1) } else { before }
+}
+
+pub spec fn number_after(base: [Row], changes: [Change], id: Int) -> Int {
+  last = changes.last() else return if 0 <= id < base.size { base[id].number } else { 0 }
+  match last {
+    :join(joined, number) if joined == id => number
+    :swap(_, second) if second.id == id => second.number
+    :swap(first, _) if first.id == id => first.number
+    else => number_after(base, changes[..changes.size - 1], id)
+  }
+}
+
+pub spec fn counter_after(base: [Row], changes: [Change], id: Int) -> Int {
+  last = changes.last() else return if 0 <= id < base.size { base[id].counter } else { 0 }
+  before = counter_after(base, changes[..changes.size - 1], id)
+  match last {
+    :join(joined, _) if joined == id => 0
+    :increment(counted, amount) if counted == id => before + amount
+    else => before
+  }
+}
+
+pub spec fn is_row_after(row: Row, base: [Row], changes: [Change], id: Int) -> Bool {
+  row.number == number_after(base, changes, id) and row.counter == counter_after(base, changes, id)
+}
+
+pub spec fn is_table_after(rows: [Row], base: [Row], changes: [Change]) -> Bool {
+  rows.size == size_after(base, changes)
+    and every id in 0..rows.size { is_row_after(rows[id], base, changes, id) }
+}

@@ -1,0 +1,32 @@
+fn two_subscribers() -> Table {
+  Table.new([Row { number: 100, counter: 5 }, Row { number: 200, counter: 0 }])
+}
+
+test "a swap exchanges numbers, and counters stay with their subscribers" {
+  var live = two_subscribers()
+  expect live.apply(:swap(0, 1)) == :swap(Half { id: 0, number: 200 }, Half { id: 1, number: 100 })
+  expect live.apply(:increment(0, 2)) == :increment(0, 2)
+  expect live.apply(:join(300)) == :join(2, 300)
+  expect live.rows.map(row => (row.number, row.counter)) == [(200, 7), (100, 0), (300, 0)]
+}
+
+test "an update that can't be made is refused, and changes nothing" {
+  var live = two_subscribers()
+  expect live.apply(:join(200)) fails Refusal.number_taken
+  expect live.apply(:increment(2, 1)) fails Refusal.unknown_subscriber
+  expect live.apply(:increment(0, max_count - 4)) fails Refusal.counter_full
+  expect live.apply(:swap(0, 2)) fails Refusal.unknown_subscriber
+  expect live.apply(:swap(1, 1)) fails Refusal.same_subscriber
+  expect live.rows == two_subscribers().rows
+}
+
+test "a counter can reach its largest value" {
+  var live = two_subscribers()
+  _ = live.apply(:increment(0, max_count - 5))
+  expect live.rows[0].counter == Int.max_value()
+}
+
+test "rows in which a number has two owners aren't a table" {
+  rows: List<Row> = [7, 8, 7].map(number => Row { number, counter: 0 })
+  expect Table.new(rows) fails SharedNumber { number: 7, first: 0, second: 2 }
+}
