@@ -61,3 +61,24 @@ pub spec fn is_table_after(rows: [Row], base: [Row], changes: [Change]) -> Bool 
   rows.size == size_after(base, changes)
     and every id in 0..rows.size { is_row_after(rows[id], base, changes, id) }
 }
+
+// Each change could be made to the table that the ones before it produce.
+pub spec fn is_possible(base: [Row], changes: [Change]) -> Bool {
+  every done in 0..changes.size { can_follow(base, changes[..done], changes[done]) }
+}
+
+pub spec fn can_follow(base: [Row], changes: [Change], next: Change) -> Bool {
+  size = size_after(base, changes)
+  match next {
+    :join(id, _) => id == size
+    :increment(id, amount) => id < size and counter_after(base, changes, id) + amount <= max_count
+    :swap(first, second) => first.id < size and second.id < size
+  }
+}
+
+pub proof fn never_shrinks(base: [Row], changes: [Change], done: Int) {
+  require 0 <= done <= changes.size
+  claim every earlier in 0..=done {
+    size_after(base, changes[..earlier]) <= size_after(base, changes[..done])
+  }
+}

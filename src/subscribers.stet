@@ -1,5 +1,7 @@
 // The subscriber table in memory, and the updates that it takes.
-import ./changes { Change, Count, Half, Id, PhoneNumber, Row, is_table_after, max_count }
+import ./changes {
+  Change, Count, Half, Id, PhoneNumber, Row, can_follow, is_table_after, max_count,
+}
 
 // What a client asks for. The table turns it into a Change, which is what the log keeps.
 pub type Update = join(PhoneNumber) | increment(Id, Count) | swap(Id, Id)
@@ -69,7 +71,13 @@ pub fn Table.apply(edit self, update: Update) -> Change {
 
   // The change is the one that was asked for, and the table has had exactly that change.
   claim if succeeds { is_change_for(result, update, old @rows) }
-  claim if succeeds { is_table_after(@rows, old @rows, [result]) }
+  claim every base: [Row] {
+    every log: [Change] {
+      if succeeds and is_table_after(old @rows, base, log) {
+        can_follow(base, log, result) and is_table_after(@rows, base, log + [result])
+      }
+    }
+  }
 
   if @refusal(update) is some(reason) { fail reason }
   match update {

@@ -1,0 +1,76 @@
+import ./changes { Half }
+import ./subscribers { Table, Update }
+
+fn rows_of(pairs: [(Int, Int)]) -> List<Row> {
+  pairs.map(((number, counter)) => Row { number, counter })
+}
+
+// Two sections of one row each, in a snapshot that began at position 10.
+fn image_of(copied_at: [Position], rows: [(Int, Int)]) -> Image {
+  Image { start: 10, section_rows: 1, copied_at: copy copied_at, rows: rows_of(rows) }
+}
+
+const exchange = Change.swap(Half { id: 0, number: 200 }, Half { id: 1, number: 100 })
+
+test "a swap between the copies of its two sections gets just its missing half" {
+  // The snapshot has 100 twice, and only the log knows of 200.
+  early_first = replay(image_of([10, 11], [(100, 0), (100, 0)]), [exchange])
+  expect early_first.rows == rows_of([(200, 0), (100, 0)])
+  expect early_first.outcomes == [:first_half_applied]
+
+  early_second = replay(image_of([11, 10], [(200, 0), (200, 0)]), [exchange])
+  expect early_second.rows == early_first.rows
+  expect early_second.outcomes == [:second_half_applied]
+}
+
+test "an increment at the very position of a copy isn't repeated, and the next isn't skipped" {
+  log: [Change] = [:increment(1, 5), :increment(1, 7), :increment(0, 1)]
+  replayed = replay(image_of([10, 11], [(100, 0), (200, 5)]), log)
+  expect replayed.rows == rows_of([(100, 1), (200, 12)])
+  expect replayed.outcomes == [:already_there, :applied, :applied]
+}
+
+test "a change that can't follow from the snapshot is reported" {
+  change = each(
+    Change.join(1, 300),
+    Change.join(3, 300),
+    Change.increment(2, 1),
+    Change.increment(1, max_count),
+    Change.swap(Half { id: 0, number: 300 }, Half { id: 2, number: 100 }),
+  )
+  expect replay(image_of([10, 10], [(100, 0), (200, 5)]), [change]) fails Misfit { position: 11 }
+}
+
+type Few = Int where 0 <= it < 7
+type Step = join | increment(Few, Few) | swap(Few, Few) | copy_section
+type Small = Int where 1 <= it <= 3
+
+// `early` joins come after the snapshot's start but are in it, as when it's begun again by a
+// restart.
+test "wherever the copies fall, replay gives the live table" (
+  section_rows: Small,
+  early: Small,
+  steps: List<Step>,
+) {
+  var live = Table.new(rows_of([(1, 0), (2, 0), (3, 0), (4, 0)])), log = List<Change>()
+  for _ in 1..early { log.push(live.apply(:join(live.rows.size + 1))) }
+  total = live.rows.size
+  var rows = List<Row>(), copied_at = List<Position>()
+  for step in steps + List.filled(total, Step.copy_section) {
+    update: Update? = match step {
+      :join => :join(live.rows.size + 1)
+      :increment(id, amount) => :increment(id, amount)
+      :swap(a, b) => :swap(a, b)
+      :copy_section => none
+    }
+
+    if update is some(wanted) {
+      if live.refusal(wanted) is none { log.push(live.apply(wanted)) }
+    } else if rows.size < total {
+      rows.extend(live.rows[rows.size..min(rows.size + section_rows, total)])
+      copied_at.push(4 + log.size)
+    }
+  }
+
+  expect replay(Image { start: 4, section_rows, copied_at, rows }, log).rows == live.rows
+}
