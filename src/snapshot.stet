@@ -1,0 +1,180 @@
+// The snapshot file, which is written a section at a time and takes its name only once it's whole.
+//
+// It's a header and then the sections. Numbers are 64-bit and little-endian, and each part ends
+// with a 32-bit CRC-32C that carries on from the part before it.
+//
+//   header:  "SUBSNAP1", log budget, rows per section, start position, rows
+//   section: the position at which it was copied, then each row's number and counter
+import crc
+import io
+import ./changes { Count, PhoneNumber, Position, Row }
+import ./damage { Damage }
+import ./pacing { Budget, BudgetBytes }
+import ./replay { Image, SectionRows }
+
+pub const file_name = "snapshot"
+pub const draft_name = "snapshot.partial"
+
+const magic = "SUBSNAP1"
+const header_bytes = 40
+const position_bytes = 8
+const row_bytes = 16
+const checksum_bytes = 4
+
+// Syncing as we go keeps the last sync short, which would otherwise hold up updates for about as
+// long as a whole save.
+const bytes_per_sync = 1 << 20
+
+// What's chosen when a table is created.
+pub data Settings { budget: Budget, section_rows: SectionRows }
+
+pub data Saved { settings: Settings, image: Image }
+
+// Shows that a complete snapshot which began at `start` will survive a power failure. It has every
+// change up to that position, so the log can do without them. Only this module can make one.
+pub type Durable { pub readonly start: Position }
+
+// A snapshot that's being written. It takes in the subscribers that there were when it was begun.
+pub type Draft {
+  pub readonly start: Position,
+  pub readonly sections: Size,
+  pub readonly copied: Size = 0,
+  folder: Path,
+  file: io.File,
+  row_count: Size,
+  section_rows: SectionRows,
+  checksum: u32 = 0,
+  written: Size = 0,
+  synced: Size = 0,
+}
+
+// Any earlier draft is dropped. It can't be resumed, since part of it may never reach the disk.
+pub fn begin(folder: Path, settings: Settings, start: Position, row_count: Size) -> Draft {
+  claim if succeeds { result.start == start }
+
+  io.remove("{folder}/{draft_name}", durable: false)
+  var draft = Draft {
+    start,
+    sections: row_count.ceil_div(settings.section_rows),
+    folder,
+    file: io.create_new("{folder}/{draft_name}", replacing: "{folder}/{file_name}"),
+    row_count,
+    section_rows: settings.section_rows,
+  }
+
+  var header = copy magic.bytes
+  for field in [settings.budget.bytes, settings.section_rows, start, row_count] {
+    header.put_le64(u64(field))
+  }
+
+  draft.write_part(header)
+  draft
+}
+
+// `rows` is the table as it stands at `position`.
+pub fn Draft.copy_next_section(edit self, rows: [Row], position: Position) {
+  require @copied < @sections, position >= @start
+
+  from = @copied * @section_rows
+  var section = List<u8>()
+  section.put_le64(u64(position))
+  for row in rows[from..min(from + @section_rows, @row_count)] {
+    section.put_le64(u64(row.number))
+    section.put_le64(u64(row.counter))
+  }
+
+  @write_part(section)
+  @copied += 1
+}
+
+fn Draft.write_part(edit self, take part: List<u8>) {
+  @checksum = crc.crc32c(@checksum, part)
+  part.put_le32(@checksum)
+  @file.write_at(@written, part)
+  @written += part.size
+  if @written - @synced >= bytes_per_sync {
+    @file.sync()
+    @synced = @written
+  }
+}
+
+// Replaces the last snapshot. The caller has to have committed every change that's in this one.
+pub fn Draft.publish(take self) -> Durable {
+  proved require @copied == @sections
+  claim before io.rename(_, _, is_durable) { is_durable and io.File.sync returned _ }
+  claim if succeeds { io.rename returned _ and result.start == old @start }
+
+  @file.sync()
+  io.rename("{@folder}/{draft_name}", "{@folder}/{file_name}")
+  Durable { start: @start }
+}
+
+// Makes sure of a snapshot that an earlier run published, since that run may have been killed
+// before the new name was on the disk.
+pub fn settle(folder: Path, saved: Saved) -> Durable {
+  claim if succeeds { io.sync returned _ and result.start == saved.image.start }
+
+  io.sync(folder)
+  Durable { start: saved.image.start }
+}
+
+data Header { settings: Settings, start: Position, row_count: Size }
+
+pub fn read(folder: Path) -> Saved {
+  file = io.open("{folder}/{file_name}")
+  var parts = PartReader { file }
+  header = parse_header(parts.next(header_bytes) else [])
+    else fail Damage { what: "the snapshot's header is damaged" }
+
+  section_rows = header.settings.section_rows
+  var rows = List<Row>(), copied_at = List<Position>()
+  while rows.size < header.row_count {
+    row_count = min(section_rows, header.row_count - rows.size)
+    section = parts.next(position_bytes + row_count * row_bytes) else []
+    position = parse_section(section, header.start, edit rows)
+      else fail Damage { what: "section {copied_at.size} of the snapshot is missing or damaged" }
+
+    copied_at.push(position)
+  }
+
+  if parts.at != parts.file.size() { fail Damage { what: "the snapshot has bytes past its end" } }
+  Saved {
+    settings: header.settings,
+    image: Image { start: header.start, section_rows, copied_at, rows },
+  }
+}
+
+type PartReader { file: io.File, at: Int = 0, checksum: u32 = 0 }
+
+// Returns none if the part is cut short or fails its checksum.
+fn PartReader.next(edit self, size: Int) -> List<u8>? {
+  if size + checksum_bytes > @file.size() - @at { return none }
+  var part = try @file.read_exact(@at, size + checksum_bytes)
+  @at += part.size
+  @checksum = crc.crc32c(@checksum, part[..size])
+  if part.le32(size) != @checksum { return none }
+  part.truncate(size)
+  part
+}
+
+fn parse_header(part: [u8]) -> Header? {
+  fields = try part.strip_prefix(magic)
+  budget = Budget { bytes: try BudgetBytes.of(try fields.le_i64(0)) }
+  section_rows = try SectionRows.of(try fields.le_i64(8))
+  start = try Position.of(try fields.le_i64(16))
+  if start % budget.lap_records() != 0 { return none }
+  row_count = try Size.of(try fields.le_i64(24))
+  Header { settings: Settings { budget, section_rows }, start, row_count }
+}
+
+// Adds the section's rows, and returns the position at which it was copied.
+fn parse_section(part: [u8], start: Position, edit rows: List<Row>) -> Position? {
+  position = try Position.of(try part.le_i64(0))
+  if position < start { return none }
+  for at in position_bytes..part.size by row_bytes {
+    number = try PhoneNumber.of(try part.le_i64(at))
+    rows.push(Row { number, counter: try Count.of(try part.le_i64(at + 8)) })
+  }
+
+  position
+}

@@ -1,0 +1,53 @@
+import system { FakeDisk }
+import ./changes { max_count }
+
+with Fs, Disk, FileInfo, FileControl = FakeDisk.new()
+
+const settings = Settings { budget: Budget { bytes: 360 }, section_rows: 2 }
+
+fn rows_with(counter: Count) -> List<Row> { [100, 200, 300].map(number => Row { number, counter }) }
+
+// The table changes between the copies of its two sections.
+fn save(start: Position) {
+  var draft = begin("d", settings, start, 3)
+  draft.copy_next_section(rows_with(1), start + 1)
+  draft.copy_next_section(rows_with(max_count), start + 3)
+  _ = draft.publish()
+}
+
+fn saved_bytes() -> List<u8> {
+  io.make_folders("d")
+  save(4)
+  io.read("d/snapshot")
+}
+
+test "each section reads back as it was when it was copied, with that position" {
+  _ = saved_bytes()
+  rows = rows_with(1)[..2] + rows_with(max_count)[2..]
+  expect read("d")
+    == Saved { settings, image: Image { start: 4, section_rows: 2, copied_at: [5, 7], rows } }
+}
+
+test "any damaged byte is noticed" {
+  var bytes = saved_bytes()
+  at = each(0..bytes.size)
+  bytes[at] ^= 0x10
+  io.save("d/snapshot", bytes)
+  expect read("d") fails Damage { .. }
+}
+
+test "a snapshot that's cut short or has grown is noticed" {
+  bytes = saved_bytes()
+  io.save("d/snapshot", each(bytes[..each(0..bytes.size)], bytes + [0]))
+  expect read("d") fails Damage { .. }
+}
+
+test "a power failure leaves the old snapshot or the new one, and the new one once it's published" {
+  _ = saved_bytes()
+  Disk.power_loss_after = each(0..14)
+  var is_published = true
+  save(8) catch _ { is_published = false }
+  Disk.restart(each(0..10))
+  copied_at = read("d").image.copied_at
+  expect copied_at == [9, 11] or (copied_at == [5, 7] and not is_published)
+}
