@@ -1,0 +1,20 @@
+import codec
+
+test "the layout on disk stays as it is" {
+  expect codec.hex(encode(:increment(2, 0x105), 7))
+    == "02000000020000000000000005010000000000000000000000000000000000000000000092b4df7d"
+}
+
+test "a damaged bit is noticed" (change: Change, position: Position, at: u8, bit: u8) {
+  var record = encode(change, position)
+  record[Int(at) % record_bytes] ^= 1 << (bit % 8)
+  expect decode(record, position) is none
+}
+
+test "a record in the wrong place, a part of one and a run of zeros aren't records" {
+  record = encode(:join(0, 100), 1)
+  expect decode(record, 1) == :join(0, 100)
+  expect decode(record, 2) is none
+  expect decode(record[..each(0..record_bytes)], 1) is none
+  expect decode([0; record_bytes], 1) is none
+}
