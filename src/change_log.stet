@@ -1,0 +1,191 @@
+// The log on disk: segments named for their first position, such as log.000000000001.
+//
+// Beside them is the commit mark, which is the last position known to have been committed. It's
+// written after each commit and never synced, so it may be behind, but never ahead. It tells the
+// torn end of a commit that never finished, which is dropped, from damage, which is reported.
+import crc
+import io
+import ./changes { Change, Position }
+import ./damage { Damage }
+import ./pacing { Budget, record_bytes }
+import ./record
+import ./snapshot { Durable }
+
+const segment_prefix = "log."
+const spare_name = "log.spare"
+const mark_name = "committed"
+
+// What the log has after position `base`.
+pub data Contents {
+  base: Position,
+  changes: List<Change>,
+  torn_bytes: Size,
+  // The good records of the last segment, if a run was cut off while it wrote there.
+  unsettled: Segment?,
+}
+
+pub data Segment { first: Position, bytes: List<u8> }
+
+// Changes nothing. The log is damaged if it ends before `known_committed`, or before its mark.
+pub fn read(folder: Path, budget: Budget, base: Position, known_committed: Position) -> Contents {
+  marked = read_mark(folder) else 0
+  var contents = Contents { base, changes: [], torn_bytes: 0, unsettled: none }
+  for first in list_segments(folder).filter(first => first > base) {
+    if first != contents.end() + 1 { fail missing_record(contents.end() + 1) }
+    var bytes = io.read("{folder}/{segment_name(first)}")
+    if (first - 1) % budget.segment_records() != 0
+        or bytes.size > budget.segment_records() * record_bytes {
+      fail Damage { what: "{segment_name(first)} doesn't fit this table's log" }
+    }
+
+    for piece in bytes.chunks(record_bytes) {
+      change = record.decode(piece, contents.end() + 1) else break
+      contents.changes.push(change)
+    }
+
+    good_bytes = (contents.end() + 1 - first) * record_bytes
+    contents.torn_bytes = bytes.size - good_bytes
+    bytes.truncate(good_bytes)
+    is_settled = contents.torn_bytes == 0 and contents.end() <= marked
+    contents.unsettled = if is_settled { none } else { Segment { first, bytes } }
+  }
+
+  if contents.end() < max(marked, known_committed) { fail missing_record(contents.end() + 1) }
+  contents
+}
+
+pub fn Contents.end(self) -> Position { @base + @changes.size }
+
+fn missing_record(position: Position) -> Damage {
+  Damage { what: "log record {position} is missing or damaged" }
+}
+
+// The log has the changes after `base`, up to `position`. Those after `committed` are only in
+// memory. Don't use it again after a failure: what's on the disk then is for recovery to find out.
+pub type ChangeLog {
+  pub readonly budget: Budget,
+  pub readonly base: Position,
+  pub readonly committed: Position,
+  pub readonly position: Position,
+  folder: Path,
+  mark: io.File,
+  segment: io.File? = none,
+  pending: List<u8> = [],
+}
+  claim @base <= @committed <= @position
+
+  // The log's records fit in its budget, with room for a spare copy of one segment.
+  claim (@position - @base + @budget.segment_records()) * 40 <= @budget.bytes
+
+// Clears up after the last run, and commits whatever it left in doubt.
+pub fn open(folder: Path, budget: Budget, contents: Contents, snapshot: Durable) -> ChangeLog {
+  require snapshot.start == contents.base
+  claim if succeeds { result.position == contents.end() }
+
+  if contents.changes.size > budget.max_records() {
+    fail Damage { what: "the log is longer than its budget allows" }
+  }
+
+  io.remove("{folder}/{spare_name}", durable: false)
+  remove_covered(folder, budget, snapshot)
+
+  // A sync wouldn't do here. After one has failed, Linux still reads back the bytes that it lost,
+  // and lets later syncs succeed. Only a new copy is sure to be on the disk.
+  if contents.unsettled is some(segment) {
+    name = segment_name(segment.first)
+    io.stage("{folder}/{name}", segment.bytes, at: "{folder}/{spare_name}", durable: false)
+    io.rename("{folder}/{spare_name}", "{folder}/{name}")
+  }
+
+  mark = io.open_to_write("{folder}/{mark_name}")
+  end = contents.end()
+  write_mark(mark, end)
+  ChangeLog { budget, base: contents.base, committed: end, position: end, folder, mark }
+}
+
+pub fn ChangeLog.has_room(self) -> Bool { @position - @base < @budget.max_records() }
+
+// The change is safe only after the next `commit`.
+pub fn ChangeLog.add(edit self, change: Change) {
+  proved require @has_room()
+  claim @position == old @position + 1
+
+  @position += 1
+  @pending.extend(record.encode(change, @position))
+
+  // A segment is on the disk before the next is begun, so only the last can be torn.
+  if @position % @budget.segment_records() == 0 {
+    @commit()
+    @segment = none
+  }
+}
+
+// Makes every change that has been added durable, with one write and one sync.
+pub fn ChangeLog.commit(edit self) {
+  claim if succeeds { @committed == @position }
+  claim if @committed != old @committed { io.File.sync returned _ }
+
+  if @committed == @position { return }
+  earlier = @committed % @budget.segment_records()
+  segment =
+    @segment.take() else io.open_to_write("{@folder}/{segment_name(@committed - earlier + 1)}")
+
+  segment.write_at(earlier * record_bytes, @pending)
+  segment.sync()
+  @segment = segment
+  @pending.clear()
+  @committed = @position
+  write_mark(@mark, @committed)
+}
+
+// Deletes the records that the snapshot has made unnecessary.
+pub fn ChangeLog.trim(edit self, snapshot: Durable) {
+  proved require @base <= snapshot.start <= @committed
+  claim if succeeds { @base == snapshot.start }
+
+  remove_covered(@folder, @budget, snapshot)
+  @base = snapshot.start
+}
+
+// A power failure may bring a segment back, which does no harm: the next run removes it again.
+fn remove_covered(folder: Path, budget: Budget, snapshot: Durable) {
+  claim before remove_segment(_, first) { first + budget.segment_records() - 1 <= snapshot.start }
+
+  for first in list_segments(folder) {
+    last = first + budget.segment_records() - 1
+    if last <= snapshot.start { remove_segment(folder, first) }
+  }
+}
+
+fn remove_segment(folder: Path, first: Position) {
+  io.remove("{folder}/{segment_name(first)}", durable: false)
+}
+
+fn segment_name(first: Position) -> Text { "{segment_prefix}{first.zero_pad(12)}" }
+
+// Returns each segment's first position, in order.
+fn list_segments(folder: Path) -> List<Position> {
+  io.list_names(folder)
+    .filter_map(name => {
+      digits = try name.strip_prefix(segment_prefix)
+      first = try Position.of(try digits.parse_digits(10))
+      if segment_name(first) == name { first } else { none }
+    })
+    .sorted()
+}
+
+fn mark_bytes(position: Position) -> List<u8> {
+  var bytes = List<u8>()
+  bytes.put_le64(u64(position))
+  bytes.put_le32(crc.crc32c(0, bytes))
+  bytes
+}
+
+fn write_mark(mark: io.File, position: Position) { mark.write_at(0, mark_bytes(position)) }
+
+// Returns none if there's no mark yet, or a power failure has spoiled it.
+fn read_mark(folder: Path) -> Position? {
+  bytes = io.read("{folder}/{mark_name}") catch io.Error { reason: :missing, .. } { return none }
+  position = try Position.of(try bytes.le64(0))
+  if bytes == mark_bytes(position) { position } else { none }
+}

@@ -1,0 +1,85 @@
+import system { FakeDisk }
+import ./replay { Image }
+
+with Fs, Disk, FileInfo, FileControl = FakeDisk.new()
+
+const budget = Budget { bytes: 1080 }  // Three records to a segment.
+
+fn snapshot_at(start: Position) -> Durable {
+  settings = snapshot.Settings { budget, section_rows: 1 }
+  image = Image { start, section_rows: 1, copied_at: [], rows: [] }
+  snapshot.settle("d", snapshot.Saved { settings, image })
+}
+
+fn reopen() -> ChangeLog { open("d", budget, read("d", budget, 0, 0), snapshot_at(0)) }
+fn increments(count: Size) -> List<Change> { List.filled_by(count, n => Change.increment(0, n)) }
+
+fn log_of(count: Size) -> ChangeLog {
+  io.make_folders("d")
+  var log = reopen()
+  for change in increments(count) { log.add(change) }
+  log.commit()
+  log
+}
+
+test "committed changes survive a power failure, across segments" {
+  _ = log_of(7)
+  Disk.restart(each(0..10))
+  expect list_segments("d") == [1, 4, 7]
+  expect read("d", budget, 0, 0).changes == increments(7)
+}
+
+test "a torn end is dropped, and the log carries on from before it" {
+  _ = log_of(4)
+
+  // The write of records 5 and 6 was cut off, and only its second part reached the disk.
+  file = io.open_to_write("d/log.000000000004")
+  file.write_at(2 * record_bytes, record.encode(:increment(0, 99), 6))
+  expect read("d", budget, 0, 0).torn_bytes == 80
+
+  var log = reopen()
+  log.add(:increment(0, 4))
+  log.commit()
+  expect read("d", budget, 0, 0)
+    == Contents { base: 0, changes: increments(5), torn_bytes: 0, unsettled: none }
+}
+
+test "what a failed sync left in memory is put on the disk before it's built on" {
+  var log = log_of(4)
+  log.add(:increment(0, 4))
+  Fs.failing_syncs = 1
+  expect log.commit() fails io.Error { .. }
+
+  expect reopen().committed == 5
+  Disk.restart(each(0..10))
+  expect read("d", budget, 0, 0).changes == increments(5)
+}
+
+test "damage to any committed record is reported, even the last" {
+  _ = log_of(5)
+  position = each(1..=5)
+  path: Path = if position <= 3 { "d/log.000000000001" } else { "d/log.000000000004" }
+  io.open_to_write(path).write_at((position - 1) % 3 * record_bytes + 20, [1])
+  expect read("d", budget, 0, 0) fails Damage(e) and e == missing_record(position)
+}
+
+test "a lost segment is reported, even the last" {
+  _ = log_of(7)
+  first = each(1, 4, 7)
+  remove_segment("d", first)
+  expect read("d", budget, 0, 0) fails Damage(e) and e == missing_record(first)
+}
+
+test "without its mark, the log still has to reach what the snapshot has seen" {
+  _ = log_of(2)
+  io.save("d/committed", each("", "spoiled mark"))
+  expect read("d", budget, 0, 2).changes == increments(2)
+  expect read("d", budget, 0, 3) fails Damage(e) and e == missing_record(3)
+}
+
+test "trimming deletes just the segments that the snapshot covers" {
+  var log = log_of(16)
+  log.trim(snapshot_at(12))
+  expect list_segments("d") == [13, 16]
+  expect read("d", budget, 12, 12).changes == increments(16)[12..]
+}
