@@ -39,6 +39,7 @@ pub type Draft {
   pub readonly start: Position,
   pub readonly sections: Size,
   pub readonly copied: Size = 0,
+  pub readonly newest: Position,  // It holds no change from after this position.
   folder: Path,
   file: io.File,
   row_count: Size,
@@ -47,15 +48,17 @@ pub type Draft {
   written: Size = 0,
   synced: Size = 0,
 }
+  claim @copied <= @sections
 
 // Any earlier draft is dropped. It can't be resumed, since part of it may never reach the disk.
 pub fn begin(folder: Path, settings: Settings, start: Position, row_count: Size) -> Draft {
-  claim if succeeds { result.start == start }
+  claim if succeeds { result.start == result.newest == start }
 
   io.remove("{folder}/{draft_name}", durable: false)
   var draft = Draft {
     start,
     sections: row_count.ceil_div(settings.section_rows),
+    newest: start,
     folder,
     file: io.create_new("{folder}/{draft_name}", replacing: "{folder}/{file_name}"),
     row_count,
@@ -73,7 +76,7 @@ pub fn begin(folder: Path, settings: Settings, start: Position, row_count: Size)
 
 // `rows` is the table as it stands at `position`.
 pub fn Draft.copy_next_section(edit self, rows: [Row], position: Position) {
-  require @copied < @sections, position >= @start
+  require @copied < @sections, position >= @newest
 
   from = @copied * @section_rows
   var section = List<u8>()
@@ -85,6 +88,7 @@ pub fn Draft.copy_next_section(edit self, rows: [Row], position: Position) {
 
   @write_part(section)
   @copied += 1
+  @newest = position
 }
 
 fn Draft.write_part(edit self, take part: List<u8>) {
@@ -98,9 +102,10 @@ fn Draft.write_part(edit self, take part: List<u8>) {
   }
 }
 
-// Replaces the last snapshot. The caller has to have committed every change that's in this one.
-pub fn Draft.publish(take self) -> Durable {
-  proved require @copied == @sections
+// Replaces the last snapshot. It mustn't be ahead of the log's `committed` position, or a crash
+// could leave half of a swap in the snapshot, and no record of the other half.
+pub fn Draft.publish(take self, committed: Position) -> Durable {
+  proved require @copied == @sections and @newest <= committed
   claim before io.rename(_, _, is_durable) { is_durable and io.File.sync returned _ }
   claim if succeeds { io.rename returned _ and result.start == old @start }
 

@@ -12,7 +12,7 @@ fn save(start: Position) {
   var draft = begin("d", settings, start, 3)
   draft.copy_next_section(rows_with(1), start + 1)
   draft.copy_next_section(rows_with(max_count), start + 3)
-  _ = draft.publish()
+  _ = draft.publish(start + 3)
 }
 
 fn saved_bytes() -> List<u8> {

@@ -1,0 +1,40 @@
+// Works out the table from a folder's snapshot and log, and verifies it. It changes no file.
+import ./change_log
+import ./changes { Row, is_table_after }
+import ./damage { Damage }
+import ./replay { Misfit, Outcome, is_snapshot_of }
+import ./snapshot
+import ./subscribers { SharedNumber, Table }
+
+// `outcomes` says what was done with each of the log's changes.
+pub data Recovery {
+  saved: snapshot.Saved,
+  log: change_log.Contents,
+  outcomes: List<Outcome>,
+  live: Table,
+}
+
+pub fn recover(folder: Path) -> Recovery {
+  claim never uses files except [files.read]
+  claim every base: [Row] {
+    if succeeds and is_snapshot_of(result.saved.image, base, result.log.changes) {
+      is_table_after(result.live.rows, base, result.log.changes)
+    }
+  }
+
+  saved = snapshot.read(folder)
+
+  // A snapshot is published only after everything in it has been committed.
+  newest = saved.image.copied_at.max() else saved.image.start
+  log = change_log.read(folder, saved.settings.budget, saved.image.start, newest)
+
+  replayed = replay.replay(saved.image, log.changes) catch Misfit(misfit) {
+    fail Damage { what: "log record {misfit.position} doesn't fit the snapshot" }
+  }
+
+  live = Table.new(take replayed.rows) catch SharedNumber(both) {
+    fail Damage { what: "subscribers {both.first} and {both.second} both own +{both.number}" }
+  }
+
+  Recovery { saved, log, outcomes: take replayed.outcomes, live }
+}

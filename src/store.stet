@@ -1,0 +1,72 @@
+// A table that's open for updates. It logs each one, and copies sections of a snapshot in between.
+import io
+import ./change_log { ChangeLog }
+import ./changes { Change }
+import ./recovery { Recovery }
+import ./snapshot { Draft, Settings }
+import ./subscribers { Table, Update }
+
+pub data NotEmpty {}
+
+// Makes an empty table. The caller holds the folder's lock.
+pub fn create(folder: Path, settings: Settings) {
+  // An earlier try may have left its draft.
+  if io.list_names(folder).any(name => name != snapshot.draft_name) { fail NotEmpty {} }
+  _ = snapshot.begin(folder, settings, 0, 0).publish(committed: 0)
+}
+
+// After any failure but a Refusal, drop the store: the table may be ahead of the disk.
+pub type Store {
+  pub readonly live: Table,
+  pub readonly log: ChangeLog,
+  folder: Path,
+  settings: Settings,
+  draft: Draft? = none,
+}
+  claim if @draft is some(draft) {
+    draft.start == @log.base + @log.budget.lap_records() and draft.newest <= @log.position
+  }
+
+// The caller has held the folder's lock since before the recovery, and goes on holding it.
+pub fn open(folder: Path, take recovered: Recovery) -> Store {
+  settings = recovered.saved.settings
+  durable = snapshot.settle(folder, recovered.saved)
+  log = change_log.open(folder, settings.budget, recovered.log, durable)
+  Store { live: take recovered.live, log, folder, settings }
+}
+
+// Makes the update, which is safe only after the next `commit`. Fails with a Refusal if it can't be
+// made.
+pub fn Store.update(edit self, update: Update) -> Change {
+  @keep_pace()
+  change = @live.apply(update)
+  @log.add(change)
+  change
+}
+
+pub fn Store.commit(edit self) {
+  claim if succeeds { @log.committed == @log.position == old @log.position }
+
+  @log.commit()
+}
+
+// Copies the sections that are due by now. When that completes a snapshot, it trims the log.
+pub fn Store.keep_pace(edit self) {
+  // So no update is ever turned away, or let through, for want of room.
+  claim if succeeds { @log.has_room() }
+
+  budget = @log.budget
+  while @log.position > @log.base + budget.lap_records() {
+    start = @log.base + budget.lap_records()
+    var draft = @draft.take() else snapshot.begin(@folder, @settings, start, @live.rows.size)
+    due = budget.sections_due(draft.sections, @log.position - start)
+    while draft.copied < due { draft.copy_next_section(@live.rows, @log.position) }
+    if draft.copied < draft.sections {
+      @draft = draft
+      return
+    }
+
+    @log.commit()
+    @log.trim(draft.publish(@log.committed))
+  }
+}
