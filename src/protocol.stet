@@ -1,0 +1,48 @@
+// The lines that `apply` reads, and the lines that it answers with.
+import ./changes { Change, Count, Id, PhoneNumber, Position, Row }
+import ./subscribers { Update }
+
+pub type Request = update(Update) | get(Id)
+
+pub table BadLine | message: Str {
+  unknown_request | "expected join NUMBER, increment ID AMOUNT, swap ID ID or get ID"
+  bad_number      | "a number is + and 1 to 15 digits, of which the first isn't 0"
+  bad_id          | "no such subscriber"
+  bad_amount      | "an amount is a whole number from 0 to 9223372036854775807"
+  unfinished      | "the input ended in the middle of this line"
+}
+
+// `line` still has its ending. Without one it may have been cut short by its writer's death, and
+// `increment 7 1000` mustn't be taken for `increment 7 10`.
+pub fn parse(line: [u8]) -> Request {
+  if not line.ends_with("\n") { fail BadLine.unfinished }
+  match line.words().list() {
+    ["join", number] => :update(:join(parse_number(number) else fail BadLine.bad_number))
+    ["increment", id, amount] => :update(:increment(parse_id(id), parse_amount(amount)))
+    ["swap", first, second] => :update(:swap(parse_id(first), parse_id(second)))
+    ["get", id] => :get(parse_id(id))
+    else => fail BadLine.unknown_request
+  }
+}
+
+// Each number has just one spelling, or it could have an owner for each.
+fn parse_number(word: [u8]) -> PhoneNumber? {
+  digits = try word.strip_prefix("+")
+  if digits.starts_with("0") { return none }
+  PhoneNumber.of(try digits.parse_digits(10))
+}
+
+fn parse_id(word: [u8]) -> Id {
+  number = word.parse_digits(10) else fail BadLine.bad_id
+  Id.of(number) else fail BadLine.bad_id
+}
+
+fn parse_amount(word: [u8]) -> Count { word.parse_digits(10) else fail BadLine.bad_amount }
+
+pub fn add_acknowledgment(edit out: Text, change: Change, position: Position) {
+  out.add("ok {position}")
+  if change is :join(id, _) { out.add(" subscriber {id}") }
+  out.push('\n')
+}
+
+pub fn add_row(edit out: Text, id: Id, row: Row) { out.add("{id} +{row.number} {row.counter}\n") }
