@@ -1,0 +1,65 @@
+// Answers the requests on standard input. All that arrive together share one commit.
+import io
+import ./protocol { BadLine }
+import ./store { Store }
+import ./subscribers { Refusal }
+
+// Returns whether every request was accepted.
+pub fn serve(edit open: Store) -> Bool {
+  claim never uses Stdout except [commit_and_reply]
+
+  // A restart drops the snapshot that was under way, so catch up before taking any requests.
+  open.keep_pace()
+  var replies = "ready {open.log.position}\n", input = List<u8>(), has_refused = false
+  loop {
+    commit_and_reply(edit open, edit replies)
+    chunk = io.read_stdin_chunk()
+    whole_lines = if chunk is some(bytes) {
+      input.extend(bytes)
+      if bytes.find_last('\n') is some(at) { input.size - bytes.size + at + 1 } else { 0 }
+    } else {
+      input.size
+    }
+
+    for line in input[..whole_lines].split_inclusive('\n') {
+      if answer(edit open, line, edit replies) is some(reason) {
+        has_refused = true
+        replies.add("refused: {reason}\n")
+
+        // After a crash, a client counts positions to see which of its unanswered updates were
+        // made. That only works if it has heard of each refusal before any later update is logged.
+        commit_and_reply(edit open, edit replies)
+      }
+    }
+
+    input.remove_range(0, whole_lines)
+    if chunk is none { return not has_refused }
+  }
+}
+
+// Adds the reply to a request, or else returns why it's refused.
+fn answer(edit open: Store, line: [u8], edit replies: Text) -> Text? {
+  request = protocol.parse(line) catch BadLine(bad) { return bad.message }
+  match request {
+    :update(update) => {
+      change = open.update(update) catch Refusal(refusal) { return refusal.message }
+      protocol.add_acknowledgment(edit replies, change, open.log.position)
+    }
+    :get(id) => {
+      row = open.live.rows.get(id) else return Refusal.unknown_subscriber.message
+      protocol.add_row(edit replies, id, row)
+    }
+  }
+
+  none
+}
+
+fn commit_and_reply(edit open: Store, edit replies: Text) {
+  claim before io.write_stdout(_) { Store.commit returned _ }
+  claim Store.update never called
+
+  open.commit()
+  if not replies.is_empty() { io.write_stdout(replies) }
+  replies.clear()
+  open.keep_pace()
+}
