@@ -8,6 +8,7 @@ import ./pacing { Budget, BudgetBytes }
 import ./protocol
 import ./recovery
 import ./replay { SectionRows }
+import ./report
 import ./session
 import ./snapshot
 import ./store
@@ -19,13 +20,18 @@ const exit_io_failed = 4
 
 // Keeps a subscriber table in a folder, and snapshots it while updates continue.
 type Command =
-  | create(folder: cli.File, Create)  // make an empty table
-  | apply(folder: cli.File)           // answer the requests on standard input
-  | dump(folder: cli.File)            // print each subscriber's id, number and counter
+  | create(folder: cli.File, Create)    // make an empty table
+  | apply(folder: cli.File)             // answer the requests on standard input
+  | recover(folder: cli.File, Recover)  // recover the table, and report the replay
+  | dump(folder: cli.File)              // print each subscriber's id, number and counter
 
 data Create {
   log_budget: Text = "64M",          // the most that the log may take, such as 4096, 512K or 1G
   section_rows: SectionRows = 1024,  // how many subscribers are copied at a time
+}
+
+data Recover {
+  details: Bool,  // also list each section and each log record
 }
 
 Command is cli.Cli
@@ -58,8 +64,21 @@ fn create(folder: Path, options: Create) {
 
 fn apply(folder: Path) -> u8 {
   _lock = lock_table(folder)
-  var open = store.open(folder, recovery.recover(folder))
+  recovered = recovery.recover(folder)
+  summary = report.summary(recovered)
+  var open = store.open(folder, recovered)
+  io.print_error(summary)
   if session.serve(edit open) { 0 } else { exit_refused }
+}
+
+fn recover(folder: Path, options: Recover) {
+  _lock = lock_table(folder)
+  recovered = recovery.recover(folder)
+  _ = store.repair(folder, recovered)
+  io.with_stdout(add => {
+    if options.details { report.details(recovered, add) }
+    add("{report.summary(recovered)}\n")
+  })
 }
 
 fn dump(folder: Path) {
@@ -79,6 +98,7 @@ fn run(command: Command) -> u8 {
   match command {
     :create(folder, options) => create(folder.path(), options)
     :apply(folder) => return apply(folder.path())
+    :recover(folder, options) => recover(folder.path(), options)
     :dump(folder) => dump(folder.path())
   }
 

@@ -48,7 +48,7 @@ test "a request is answered as soon as its line is whole, and other commands are
     running = start_command("apply t")
     running.type_text("join +11\nincrement 0 1")
     expect becomes_true(1s, () => running.stdout() == "ready 0\nok 1 subscriber 0\n")
-    for command in ["apply t", "dump t", "create t"] {
+    for command in ["apply t", "recover t", "dump t", "create t"] {
       expect run_command(command) == stopped(2, "the table is in use by another command")
     }
 
@@ -60,13 +60,59 @@ test "a request is answered as soon as its line is whole, and other commands are
   })
 }
 
+test "recovery reports what each section already had, and so does apply as it starts" {
+  with_table(() => {
+    before_snapshot = "join +11\njoin +22\n" + "increment 0 1\n".repeat(6)
+    during =
+      "increment 0 10\nswap 0 1\nswap 1 0\nincrement 1 5\nincrement 0 100\nswap 0 1\njoin +33\n"
+    _ = run_command("apply t", input: before_snapshot + during)
+    summary = """
+      snapshot: 2 subscribers in 2 sections, copied at positions 9 to 13
+      log: 7 records after position 8, 0 torn bytes dropped
+      joins: 1 applied, 0 already there
+      increments: 1 applied, 2 already there
+      swaps: 1 applied, 2 completed, 0 already there
+      verified: 3 subscribers, and each number has one owner
+      recovered to position 15
+
+      """
+    details = """
+      section 0 (subscribers 0 to 0): copied at position 9
+      section 1 (subscribers 1 to 1): copied at position 13
+      record 9 (increment 0 10): already there
+      record 10 (swap 0 1): completed by giving +22 to subscriber 0
+      record 11 (swap 1 0): completed by giving +11 to subscriber 0
+      record 12 (increment 1 5): already there
+      record 13 (increment 0 100): applied
+      record 14 (swap 0 1): applied
+      record 15 (join +33): applied
+
+      """
+    expect run_command("recover t") == CommandResult { stdout: summary }
+    expect run_command("recover t --details") == CommandResult { stdout: details + summary }
+    expect run_command("apply t") == CommandResult { stdout: "ready 15\n", stderr: summary }
+    expect run_command("dump t").stdout == "0 +22 116\n1 +11 5\n2 +33 0\n"
+  })
+}
+
+test "recovery reports a torn end once, and cuts it off" {
+  with_table(() => {
+    _ = run_command("apply t", input: "join +11\n")
+    log = read_file_bytes("t/log.000000000001") else panic("apply wrote no log")
+    write_file("t/log.000000000001", log + log[..25])
+    expect run_command("recover t").stdout.lines()[..2]
+      == ["snapshot: empty", "log: 1 record after position 0, 25 torn bytes dropped"]
+    expect read_file_bytes("t/log.000000000001") == log
+  })
+}
+
 test "a damaged table is reported, and left as it is" {
   with_table(() => {
     _ = run_command("apply t", input: "join +11\njoin +22\n")
     var log = read_file_bytes("t/log.000000000001") else panic("apply wrote no log")
     log[12] ^= 1
     write_file("t/log.000000000001", log)
-    expect run_command(each("apply t", "dump t"), input: "join +33\n")
+    expect run_command(each("apply t", "recover t", "dump t"), input: "join +33\n")
       == stopped(3, "the table is damaged: log record 1 is missing or damaged")
     expect read_file_bytes("t/log.000000000001") == log
   })

@@ -27,11 +27,17 @@ pub type Store {
     draft.start == @log.base + @log.budget.lap_records() and draft.newest <= @log.position
   }
 
-// The caller has held the folder's lock since before the recovery, and goes on holding it.
-pub fn open(folder: Path, take recovered: Recovery) -> Store {
-  settings = recovered.saved.settings
+// Makes what was recovered durable, and clears away what the last run left. The caller has held the
+// folder's lock since before the recovery.
+pub fn repair(folder: Path, recovered: Recovery) -> ChangeLog {
   durable = snapshot.settle(folder, recovered.saved)
-  log = change_log.open(folder, settings.budget, recovered.log, durable)
+  change_log.open(folder, recovered.saved.settings.budget, recovered.log, durable)
+}
+
+// The caller holds the folder's lock for as long as it has the store.
+pub fn open(folder: Path, take recovered: Recovery) -> Store {
+  log = repair(folder, recovered)
+  settings = recovered.saved.settings
   Store { live: take recovered.live, log, folder, settings }
 }
 

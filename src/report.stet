@@ -1,0 +1,79 @@
+// What recovery tells the operator about its replay.
+import ./changes { Change }
+import ./recovery { Recovery }
+import ./replay { Image, Outcome }
+
+data Tally { applied: Int = 0, half_applied: Int = 0, already_there: Int = 0 }
+
+pub fn summary(recovered: Recovery) -> Text {
+  var joins = Tally {}, increments = Tally {}, swaps = Tally {}
+  for at, change in recovered.log.changes {
+    edit tally = match change {
+      :join(_, _) => joins
+      :increment(_, _) => increments
+      :swap(_, _) => swaps
+    }
+
+    match recovered.outcomes[at] {
+      :applied => tally.applied += 1
+      :first_half_applied | :second_half_applied => tally.half_applied += 1
+      :already_there => tally.already_there += 1
+    }
+  }
+
+  log = recovered.log
+  records = log.changes.size.with_noun("record", "records")
+  """
+    snapshot: {describe_image(recovered.saved.image)}
+    log: {records} after position {log.base}, {log.torn_bytes} torn bytes dropped
+    joins: {joins.applied} applied, {joins.already_there} already there
+    increments: {increments.applied} applied, {increments.already_there} already there
+    swaps: {swaps.applied} applied, {swaps.half_applied} completed, {swaps.already_there} already there
+    verified: {subscribers(recovered.live.rows.size)}, and each number has one owner
+    recovered to position {log.end()}
+    """
+}
+
+fn subscribers(count: Size) -> Text { count.with_noun("subscriber", "subscribers") }
+
+fn describe_image(image: Image) -> Text {
+  (some(oldest), some(newest)) = (image.copied_at.min(), image.copied_at.max()) else return "empty"
+  sections = image.copied_at.size.with_noun("section", "sections")
+  "{subscribers(image.rows.size)} in {sections}, copied at positions {oldest} to {newest}"
+}
+
+// Gives `add` a line for each section, and then one for each record.
+pub fn details<E>(recovered: Recovery, add: fn([u8]) fails E) {
+  image = recovered.saved.image
+  for section, position in image.copied_at {
+    first = section * image.section_rows
+    last = min(first + image.section_rows, image.rows.size) - 1
+    add("section {section} (subscribers {first} to {last}): copied at position {position}\n")
+  }
+
+  for at, change in recovered.log.changes {
+    position = recovered.log.base + at + 1
+    outcome = describe_outcome(change, recovered.outcomes[at])
+    add("record {position} ({describe_change(change)}): {outcome}\n")
+  }
+}
+
+fn describe_change(change: Change) -> Text {
+  match change {
+    :join(_, number) => "join +{number}"
+    :increment(id, amount) => "increment {id} {amount}"
+    :swap(first, second) => "swap {first.id} {second.id}"
+  }
+}
+
+fn describe_outcome(change: Change, outcome: Outcome) -> Text {
+  match outcome {
+    :applied => "applied"
+    :already_there => "already there"
+    :first_half_applied | :second_half_applied => {
+      :swap(first, second) = change else panic("only a swap has halves")
+      half = if outcome is :first_half_applied { first } else { second }
+      "completed by giving +{half.number} to subscriber {half.id}"
+    }
+  }
+}
