@@ -10,7 +10,9 @@ pub data NotEmpty {}
 
 // Makes an empty table. The caller holds the folder's lock.
 pub fn create(folder: Path, settings: Settings) {
-  // An earlier try may have left its draft.
+  // An earlier try may have left its draft, or a table whose name isn't on the disk yet. Whoever is
+  // turned away will take that table to be there, so make sure of it.
+  io.sync(folder)
   if io.list_names(folder).any(name => name != snapshot.draft_name) { fail NotEmpty {} }
   _ = snapshot.begin(folder, settings, 0, 0).publish(committed: 0)
 }

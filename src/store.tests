@@ -109,3 +109,62 @@ test "a table isn't created over another" {
   store = new_store(360, 2)
   expect create("d", store.settings) fails NotEmpty {}
 }
+
+// Five joins, and then swaps and increments for three laps of a 720-byte log.
+fn workload() -> List<Update> {
+  List.filled_by(26, n => if n < 5 {
+    Update.join(100 + n)
+  } else if n % 2 == 0 {
+    Update.swap(n % 5, (n + 3) % 5)
+  } else {
+    Update.increment(n % 5, 1 << n)
+  })
+}
+
+// Recovers, checks the table against the model, and makes the rest of the updates, three to a
+// commit. `acknowledged` is the position that a client has been told is safe.
+fn run_workload(edit acknowledged: Int) {
+  recovered = recover("d")
+  done = recovered.log.end()
+  var model = List<(Int, Int)>()
+  for update in workload()[..done] { expect model_step(edit model, update) }
+  expect done >= acknowledged and pairs(recovered.live.rows) == model
+
+  var store = open("d", recovered)
+  acknowledged = done
+  for batch in workload()[done..].chunks(3) {
+    for update in batch { _ = store.update(update) }
+    store.commit()
+    acknowledged = store.log.position
+  }
+}
+
+type Fault = power_failure | failed_change
+
+// There are fewer steps than this in the workload, which the test below checks.
+const max_steps = 200
+
+test "a fault at any step, and a power failure in the next run, lose and repeat nothing" {
+  set_time_limit(120s)
+  _ = new_store(720, 2)
+  step = each(0..=max_steps)
+  fault = each(Fault.all)
+  var acknowledged = 0
+  match fault {
+    :power_failure => Disk.power_loss_after = step
+    :failed_change => Fs.failing_changes = [step]
+  }
+
+  run_workload(edit acknowledged) catch io.Error(_) { expect step < max_steps }
+  Fs.failing_changes = []
+  if fault is :power_failure { Disk.restart(step) }
+  expect log_bytes() <= 720
+
+  Disk.power_loss_after = each(2, 5, 8, 11, 14, 20)
+  run_workload(edit acknowledged) catch io.Error(_) {}
+  Disk.restart(each(0..4) * 3)
+  expect log_bytes() <= 720
+
+  run_workload(edit acknowledged)
+  expect acknowledged == 26
+}

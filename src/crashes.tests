@@ -1,0 +1,116 @@
+// The real main under kills, power failures, a failing disk and other runs of itself.
+import server/scenarios {
+  CommandResult, check_all_or_nothing, check_concurrent, power_loss, run_command,
+}
+import ./main
+
+with scenarios
+
+// A lap is 8 records. These leave a snapshot under way, and a segment half full.
+const earlier = """
+  join +11
+  join +22
+  join +33
+  increment 0 1
+  increment 1 2
+  increment 2 4
+  swap 0 1
+  increment 0 8
+  swap 1 2
+
+  """
+
+// These finish that snapshot and begin the next. Each increment is its own power of two, so a
+// total shows which were lost or repeated.
+const requests: List<Text> = [
+  "increment 2 16",
+  "swap 0 2",
+  "join +22",  // This is refused.
+  "increment 2 32",
+  "swap 2 1",
+  "join +44",
+  "increment 3 64",
+  "swap 3 0",
+  "increment 0 128",
+  "swap 1 3",
+]
+
+const final_table = "0 +44 137\n1 +11 2\n2 +33 52\n3 +22 64\n"
+
+fn with_busy_table(scene: fn()) {
+  scenarios.run(main.main, autostart: false, () => {
+    expect run_command("create t --log-budget 720 --section-rows 1").exit_code == 0
+    expect run_command("apply t", input: earlier).exit_code == 0
+    scene()
+  })
+}
+
+fn send(lines: [Text]) -> CommandResult {
+  run_command("apply t", input: lines.map(line => "{line}\n").join(""))
+}
+
+fn recovered_position() -> Int {
+  recovered = run_command("recover t")
+  expect recovered.exit_code == 0
+  recovered.stdout.words().last()?.to_int() else panic("the report ends with a position")
+}
+
+// Does what README.md tells a client to do after a crash, and checks where that leads.
+fn resume_after(interrupted: CommandResult) {
+  whole_lines = interrupted.stdout.lines()[..interrupted.stdout.count("\n")]
+  answered = whole_lines.count(line => not line.starts_with("ready"))
+  acknowledged = 9 + whole_lines.count(line => line.starts_with("ok"))
+  position = recovered_position()
+  expect position >= acknowledged
+
+  _ = send(requests[answered + position - acknowledged..])
+  power_loss()
+  expect run_command("dump t") == CommandResult { stdout: final_table }
+}
+
+test "whatever fails during updates, a client that resumes has each made exactly once" {
+  set_time_limit(120s)
+  with_busy_table(() => resume_after(simulate(() => send(requests))))
+}
+
+test "the same holds if recovery is interrupted too" {
+  set_time_limit(120s)
+  with_busy_table(() => {
+    interrupted = simulate(() => {
+      ran = send(requests)
+      _ = run_command("recover t")
+      ran
+    })
+
+    resume_after(interrupted)
+  })
+}
+
+test "whatever fails, a swap is made whole or not at all" {
+  with_busy_table(() => check_all_or_nothing("apply t", input: "swap 0 2\n", reads: ["dump t"]))
+}
+
+test "whatever fails while a table is created, it's there or can be created again" {
+  scenarios.run(main.main, autostart: false, () => {
+    _ = simulate(() => run_command("create t"))
+    again = run_command("create t")
+    expect again.exit_code == 0 or again.stderr == "subtable: that folder isn't empty\n"
+    expect send(["join +11"]).stdout == "ready 0\nok 1 subscriber 0\n"
+    power_loss()
+    expect run_command("dump t") == CommandResult { stdout: "0 +11 0\n" }
+  })
+}
+
+test "a second command during updates acts as if it ran before or after them" {
+  set_time_limit(120s)
+  with_busy_table(
+    () => check_concurrent(
+      "apply t",
+      each("apply t", "recover t", "dump t"),
+      reads: ["dump t"],
+      busy: ["in use"],
+      first_input: "swap 0 2\nincrement 0 16\n",
+      second_input: "swap 0 1\n",
+    )
+  )
+}
