@@ -1,0 +1,48 @@
+#!/usr/bin/env python3
+"""Runs a million subscribers and two million updates through the built program.
+
+The log goes round its 16 MiB budget several times. Pass another number of subscribers to time that.
+"""
+import os
+import random
+import subprocess
+import sys
+import time
+
+PROGRAM = os.environ["PROGRAM"]
+BUDGET = 16 << 20
+SUBSCRIBERS = int(sys.argv[1]) if len(sys.argv) > 1 else 1_000_000
+
+
+def timed(*arguments, stdin=None):
+    began = time.monotonic()
+    ran = subprocess.run([PROGRAM, *arguments], stdin=stdin, check=True, capture_output=True)
+    print(f"{arguments[0]} took {time.monotonic() - began:.2f} s")
+    return ran.stdout.decode()
+
+
+def main():
+    rng = random.Random(2)
+    numbers = [447_000_000_000 + n for n in range(SUBSCRIBERS)]
+    counters = [0] * SUBSCRIBERS
+    with open("requests", "w") as requests:
+        requests.writelines(f"join +{number}\n" for number in numbers)
+        for _ in range(SUBSCRIBERS):
+            first = rng.randrange(SUBSCRIBERS)
+            second = (first + rng.randrange(1, SUBSCRIBERS)) % SUBSCRIBERS
+            requests.write(f"swap {first} {second}\nincrement {second} {first}\n")
+            numbers[first], numbers[second] = numbers[second], numbers[first]
+            counters[second] += first
+
+    timed("create", "t", "--log-budget", str(BUDGET))
+    with open("requests") as requests:
+        assert timed("apply", "t", stdin=requests).endswith(f"\nok {3 * SUBSCRIBERS}\n")
+
+    log_bytes = sum(file.stat().st_size for file in os.scandir("t") if file.name[:4] == "log.")
+    assert log_bytes <= BUDGET, log_bytes
+    assert timed("recover", "t").endswith(f"recovered to position {3 * SUBSCRIBERS}\n")
+    expected = "".join(f"{n} +{numbers[n]} {counters[n]}\n" for n in range(SUBSCRIBERS))
+    assert timed("dump", "t") == expected
+
+
+main()
