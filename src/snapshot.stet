@@ -6,6 +6,7 @@
 //   header:  "SUBSNAP1", log budget, rows per section, start position, rows
 //   section: the position at which it was copied, then each row's number and counter
 import crc
+import file_details
 import io
 import ./changes { Count, PhoneNumber, Position, Row }
 import ./damage { Damage }
@@ -112,6 +113,26 @@ pub fn Draft.publish(take self, committed: Position) -> Durable {
   @file.sync()
   io.rename("{@folder}/{draft_name}", "{@folder}/{file_name}")
   Durable { start: @start }
+}
+
+// The snapshot that's being replaced. Linux frees a whole file as it loses its last name or handle,
+// which would hold up updates for a time that grows with the table. So this one is kept open, and
+// cut down as fast as the next draft grows.
+pub type Outgoing { file: io.File, full_size: Size, size: Size }
+
+pub fn hold_outgoing(folder: Path) -> Outgoing {
+  file = io.open_to_write("{folder}/{file_name}", create: false)
+  size = file.size()
+  Outgoing { file, full_size: size, size }
+}
+
+pub fn Outgoing.make_room_for(edit self, draft: Draft) {
+  size = max(@full_size - draft.synced, 0)
+  if size >= @size { return }
+
+  // If it still has a name, such as a backup's hard link, it isn't ours to cut.
+  if file_details.metadata_of(@file).links == 0 { @file.resize(size) }
+  @size = size
 }
 
 // Makes sure of a snapshot that an earlier run published, since that run may have been killed

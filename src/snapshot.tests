@@ -1,3 +1,4 @@
+import file_details
 import system { FakeDisk }
 import ./changes { max_count }
 
@@ -50,4 +51,19 @@ test "a power failure leaves the old snapshot or the new one, and the new one on
   Disk.restart(each(0..10))
   copied_at = read("d").image.copied_at
   expect copied_at == [9, 11] or (copied_at == [5, 7] and not is_published)
+}
+
+test "a replaced snapshot is cut down as the next grows, unless a backup links to it" {
+  original = saved_bytes()
+  is_linked = each(false, true)
+  if is_linked { file_details.make_hard_link("d/snapshot", "backup") }
+  var outgoing = hold_outgoing("d")
+  save(8)
+
+  var draft = begin("d", settings, 12, 3)
+  draft.synced = 100
+  outgoing.make_room_for(draft)
+  expect outgoing.file.read_all()
+    == if is_linked { original[..] } else { original[..original.size - 100] }
+  expect read("d").image.start == 8
 }

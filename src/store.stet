@@ -3,7 +3,7 @@ import io
 import ./change_log { ChangeLog }
 import ./changes { Change }
 import ./recovery { Recovery }
-import ./snapshot { Draft, Settings }
+import ./snapshot { Draft, Outgoing, Settings }
 import ./subscribers { Table, Update }
 
 pub data NotEmpty {}
@@ -24,6 +24,7 @@ pub type Store {
   folder: Path,
   settings: Settings,
   draft: Draft? = none,
+  outgoing: Outgoing? = none,
 }
   claim if @draft is some(draft) {
     draft.start == @log.base + @log.budget.lap_records() and draft.newest <= @log.position
@@ -69,12 +70,15 @@ pub fn Store.keep_pace(edit self) {
     var draft = @draft.take() else snapshot.begin(@folder, @settings, start, @live.rows.size)
     due = budget.sections_due(draft.sections, @log.position - start)
     while draft.copied < due { draft.copy_next_section(@live.rows, @log.position) }
+    if edit @outgoing is some(outgoing) { outgoing.make_room_for(draft) }
     if draft.copied < draft.sections {
       @draft = draft
       return
     }
 
     @log.commit()
+    outgoing = snapshot.hold_outgoing(@folder)
     @log.trim(draft.publish(@log.committed))
+    @outgoing = outgoing
   }
 }
