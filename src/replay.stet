@@ -4,7 +4,7 @@ import ./changes {
   size_after,
 }
 
-pub type SectionRows = Size where it >= 1, "must be at least 1"
+pub type SectionRows = Int where 1 <= it <= 1 << 56  // As many as a list can hold.
 
 // A snapshot in memory. It began when the table was at `start`, and section s was copied when the
 // table was at `copied_at[s]`. As a whole it may be a table that never existed: a number can appear

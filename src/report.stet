@@ -23,15 +23,21 @@ pub fn summary(recovered: Recovery) -> Text {
 
   log = recovered.log
   records = log.changes.size.with_noun("record", "records")
+  torn = log.torn_bytes.with_noun("torn byte", "torn bytes")
   """
     snapshot: {describe_image(recovered.saved.image)}
-    log: {records} after position {log.base}, {log.torn_bytes} torn bytes dropped
-    joins: {joins.applied} applied, {joins.already_there} already there
-    increments: {increments.applied} applied, {increments.already_there} already there
-    swaps: {swaps.applied} applied, {swaps.half_applied} completed, {swaps.already_there} already there
+    log: {records} after position {log.base}, {torn} dropped
+    joins: {joins.describe(has_halves: false)}
+    increments: {increments.describe(has_halves: false)}
+    swaps: {swaps.describe(has_halves: true)}
     verified: {subscribers(recovered.live.rows.size)}, and each number has one owner
     recovered to position {log.end()}
     """
+}
+
+fn Tally.describe(self, has_halves: Bool) -> Text {
+  completed = if has_halves { "{@half_applied.with_commas()} completed, " } else { "" }
+  "{@applied.with_commas()} applied, {completed}{@already_there.with_commas()} already there"
 }
 
 fn subscribers(count: Size) -> Text { count.with_noun("subscriber", "subscribers") }
