@@ -3,6 +3,7 @@ import cli
 import io
 import settings
 import system
+import ./change_log
 import ./damage { Damage }
 import ./pacing { Budget, BudgetBytes }
 import ./protocol
@@ -12,6 +13,9 @@ import ./report
 import ./session
 import ./snapshot
 import ./store
+
+// Segments are removed only by the function that checks them against a durable snapshot.
+claim never uses change_log.remove_segment except [change_log.remove_covered]
 
 const exit_refused = 1
 const exit_cannot_start = 2

@@ -1,10 +1,10 @@
 // A table that's open for updates. It logs each one, and copies sections of a snapshot in between.
 import io
 import ./change_log { ChangeLog }
-import ./changes { Change }
+import ./changes { Change, is_table_after }
 import ./recovery { Recovery }
 import ./snapshot { Draft, Outgoing, Settings }
-import ./subscribers { Table, Update }
+import ./subscribers { Table, Update, is_change_for }
 
 pub data NotEmpty {}
 
@@ -47,6 +47,12 @@ pub fn open(folder: Path, take recovered: Recovery) -> Store {
 // Makes the update, which is safe only after the next `commit`. Fails with a Refusal if it can't be
 // made.
 pub fn Store.update(edit self, update: Update) -> Change {
+  claim if succeeds { is_change_for(result, update, old @live.rows) }
+  claim if succeeds { is_table_after(@live.rows, old @live.rows, [result]) }
+  claim if succeeds {
+    ChangeLog.add(_, result) returned _ and @log.position == old @log.position + 1
+  }
+
   @keep_pace()
   change = @live.apply(update)
   @log.add(change)

@@ -71,6 +71,7 @@ pub fn Table.apply(edit self, update: Update) -> Change {
 
   // The change is the one that was asked for, and the table has had exactly that change.
   claim if succeeds { is_change_for(result, update, old @rows) }
+  claim if succeeds { is_table_after(@rows, old @rows, [result]) }
   claim every base: [Row] {
     every log: [Change] {
       if succeeds and is_table_after(old @rows, base, log) {
