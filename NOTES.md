@@ -20,3 +20,22 @@ SPEC.md is a brief, so these were decided here. The owner may want them otherwis
 5. Log records are deleted only after a complete, durable snapshot makes them unnecessary.
 6. The log never outgrows its budget.
 7. Updates don't wait for a whole save: the snapshot is spread evenly between them.
+
+## Other rules
+- Ids count from 0 in the order of joining. A counter starts at 0, and stays with its subscriber in
+  a swap.
+- A number is `+` and 1 to 15 digits, of which the first isn't 0. An amount is 0 or more.
+- An update is refused if it joins with a number that has an owner, names a subscriber who isn't
+  there, swaps a subscriber with themselves, or would take a counter past 2^63 − 1.
+- Every line gets one reply, in order. A blank line is refused, and so is a last line with no line
+  ending, since it may have been cut short.
+- One command has a table at a time, though several dumps may share it. The others exit at once.
+  To copy a table's folder, hold a shared `flock` on it, or the copy may be damaged.
+- `create` makes a missing folder private to its user, and refuses one that isn't empty.
+- If a write or a sync fails, as on a full disk, `apply` stops. The next run recovers as after a crash.
+- A snapshot moves only as updates come. One that's unfinished when `apply` ends is begun again by
+  the next, which catches up with the pace before it prints `ready`.
+- After a crash and before the next `apply` or `recover`, `dump` may show unanswered updates that a
+  power failure could still undo.
+- Damage to the end of the log is reported as far as the position in the file `committed`. A power
+  failure can leave that behind, and damage past it is taken for a torn end and dropped.
