@@ -82,8 +82,9 @@ typically and 8 ms at worst, over several whole snapshots.
 - Given sections that are true copies at their noted positions, and the changes since the snapshot
   began, replay succeeds and gives exactly the table that those changes produce in order. So no
   increment is repeated and no swap is half done. The live table follows the same definition.
-- An update changes the table as was asked and is added to the log, or else is refused for a reason
-  in NOTES.md and changes nothing. A log record decodes to the change that was encoded.
+- The table refuses an update just for the reasons in NOTES.md, and is then unchanged. An accepted
+  one changes it as was asked, and is added to the log. A log record decodes to the change that was
+  encoded.
 - No number has two owners, in the live table or a recovered one.
 - Replies are written only after a commit, and a commit of new records syncs.
 - A snapshot is published only when all its sections have been copied, it has been synced and it

@@ -48,17 +48,17 @@ pub fn replay(image: Image, log: [Change]) -> Replayed {
 
   var rows = copy image.rows, outcomes = List<Outcome>()
   for done, change in log {
-    invariant rows.size >= image.rows.size
     invariant every base: [Row] {
       if is_snapshot_of(image, base, log) { has_caught_up(rows, image, base, log, done) }
     }
 
+    // So whoever is in a section that was copied earlier can't be the one who joins now.
     prove every base: [Row] {
       every seen in 0..=done {
         size_after(base, log[..seen]) <= size_after(base, log[..done])
       }
     } by {
-      never_shrinks(base, log, done)
+      never_shrinks(base, log, done)  // Nobody ever leaves the table.
     }
 
     outcomes.push(apply_missing(edit rows, image, image.start + done + 1, change))

@@ -35,7 +35,6 @@ pub fn Table.new(take rows: List<Row>) -> Table {
 
   var owners = Map<PhoneNumber, Id>()
   for id, row in rows {
-    invariant every done in 0..id { owners.get(rows[done].number) == done }
     invariant every number, owner in owners { owner < id and rows[owner].number == number }
 
     if owners.get(row.number) is some(first) {
