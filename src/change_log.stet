@@ -28,6 +28,8 @@ pub data Segment { first: Position, bytes: List<u8> }
 
 // Changes nothing. The log is damaged if it ends before `known_committed`, or before its mark.
 pub fn read(folder: Path, budget: Budget, base: Position, known_committed: Position) -> Contents {
+  claim if succeeds { result.base == base and result.end() >= known_committed }
+
   marked = read_mark(folder) else 0
   var contents = Contents { base, changes: [], torn_bytes: 0, unsettled: none }
   for first in list_segments(folder).filter(first => first > base) {

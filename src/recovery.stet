@@ -22,6 +22,13 @@ pub fn recover(folder: Path) -> Recovery {
     }
   }
 
+  // No section is ahead of the log. It could have half of a swap whose record is lost.
+  claim if succeeds {
+    image = result.saved.image
+    result.log.base == image.start
+      and every position in image.copied_at { position <= image.start + result.log.changes.size }
+  }
+
   saved = snapshot.read(folder)
 
   // A snapshot is published only after everything in it has been committed.

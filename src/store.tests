@@ -91,6 +91,19 @@ test "a snapshot is never published ahead of the log" {
   expect recovered.saved.image.copied_at == [13] and recovered.log.end() == 13
 }
 
+test "recovery turns down a snapshot that's ahead of a shortened log, even with no mark" {
+  var store = new_store(360, 1)
+  for number in 1..=4 { _ = store.update(:join(number)) }
+  for id in 0..4 { _ = store.update(:increment(id, 1)) }
+  store.keep_pace()
+  expect recover("d").saved.image.copied_at == [5, 6, 7, 8]
+
+  io.remove("d/committed")
+  first_lost = each(5..=8)
+  for position in first_lost..=8 { io.remove("d/log.{position.zero_pad(12)}") }
+  expect recover("d") fails Damage(e) and e.what == "log record {first_lost} is missing or damaged"
+}
+
 test "recovery turns down a number with two owners" {
   store = new_store(360, 2)
   var draft = snapshot.begin("d", store.settings, 0, 2)
