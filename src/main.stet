@@ -17,6 +17,23 @@ import ./store
 // Segments are removed only by the function that checks them against a durable snapshot.
 claim never uses change_log.remove_segment except [change_log.remove_covered]
 
+// No file is changed until the folder has been locked against every other command.
+claim before store.create(folder, _) { was_locked_alone(folder) }
+claim before store.repair(folder, _) { was_locked_alone(folder) }
+
+claim never uses files except [
+  files.read,
+  io.make_private_folders,
+  io.lock,
+  store.create,
+  store.repair,
+  session.serve,
+]
+
+spec fn was_locked_alone(folder: Path) -> Bool {
+  any lock(locked, shared) returned _ { locked == folder and not shared }
+}
+
 const exit_refused = 1
 const exit_cannot_start = 2
 const exit_damaged = 3
@@ -48,6 +65,8 @@ table CannotStart | message: Str {
 }
 
 fn lock(folder: Path, shared: Bool) -> io.Lock {
+  claim if succeeds { io.lock(shared: shared) returned _ }
+
   io.lock("{folder}/", wait: 0s, shared: shared) catch io.Error { reason: :busy, .. } {
     fail CannotStart.in_use
   }
@@ -86,6 +105,8 @@ fn recover(folder: Path, options: Recover) {
 }
 
 fn dump(folder: Path) {
+  claim never uses files except [files.read, io.lock]
+
   _lock = lock_table(folder, shared: true)
   recovered = recovery.recover(folder)
   var line = ""

@@ -1,4 +1,5 @@
 // These tests run the real main on a simulated machine.
+import sim
 import server/scenarios {
   CommandResult, becomes_true, read_file_bytes, run_command, start_command, write_file,
 }
@@ -16,6 +17,8 @@ fn with_table(scene: fn()) {
 fn stopped(exit_code: Int, message: Str) -> CommandResult {
   CommandResult { exit_code, stderr: "subtable: {message}\n" }
 }
+
+const in_use = stopped(2, "the table is in use by another command")
 
 test "updates are answered with their positions, and outlast the run" {
   with_table(() => {
@@ -49,7 +52,7 @@ test "a request is answered as soon as its line is whole, and other commands are
     running.type_text("join +11\nincrement 0 1")
     expect becomes_true(1s, () => running.stdout() == "ready 0\nok 1 subscriber 0\n")
     for command in ["apply t", "recover t", "dump t", "create t"] {
-      expect run_command(command) == stopped(2, "the table is in use by another command")
+      expect run_command(command) == in_use
     }
 
     running.type_text("00\n")
@@ -57,6 +60,42 @@ test "a request is answered as soon as its line is whole, and other commands are
     running.signal(:kill)
     _ = running.wait_for_exit(1s)
     expect run_command("dump t").stdout == "0 +11 100\n"
+  })
+}
+
+test "while the folder is being copied, only a dump is let in" {
+  with_table(() => {
+    _ = run_command("apply t", input: "join +11\n")
+    _copying = io.lock("t/", shared: true)
+    expect run_command(each("apply t", "recover t", "create t")) == in_use
+    expect run_command("dump t") == CommandResult { stdout: "0 +11 0\n" }
+  })
+}
+
+fn is_locked(folder: Path) -> Bool {
+  _ = io.lock("{folder}/", wait: 0s) catch e { return e.reason is :busy }
+  false
+}
+
+test "once a command has its lock, it keeps it until its last file operation" {
+  with_table(() => {
+    _ = run_command("apply t", input: "join +11\n")
+    command = each("create", "apply", "recover", "dump")
+    var was_locked = List<Bool>()
+    loop {
+      operation = was_locked.size + 1
+      name = if command == "create" { "new{operation}" } else { "t" }
+      (ran, seen) = sim.pause_at_file_operation(
+        operation,
+        1m,
+        () => run_command("{command} {name}", input: "get 0\n"),
+        _ => is_locked("./{name}"),
+      )
+      expect ran.exit_code == 0
+      was_locked.push(seen else break)
+    }
+
+    expect was_locked.is_sorted() and was_locked.last() == true
   })
 }
 
