@@ -1,7 +1,8 @@
 // These tests run the real main on a simulated machine.
 import sim
 import server/scenarios {
-  CommandResult, becomes_true, read_file_bytes, run_command, start_command, write_file,
+  CommandResult, becomes_true, main_host, read_file_bytes, remove_file, run_command, start_command,
+  write_file,
 }
 
 with scenarios
@@ -96,6 +97,22 @@ test "once a command has its lock, it keeps it until its last file operation" {
     }
 
     expect was_locked.is_sorted() and was_locked.last() == true
+  })
+}
+
+test "a restart isn't ready until it has caught up with the snapshot's pace" {
+  with_table(() => {
+    _ = run_command("apply t", input: "join +11\njoin +22\n" + "increment 0 1\n".repeat(7))
+    first_section = read_file_bytes("t/snapshot.partial") else panic("no snapshot is under way")
+    remove_file("t/snapshot.partial")
+
+    main_host().edit_disk(disk => { disk.denied = ["t/snapshot.partial"] })
+    blocked = run_command("apply t")
+    expect blocked.exit_code == 4 and blocked.stdout == ""
+
+    main_host().edit_disk(disk => { disk.denied = [] })
+    expect run_command("apply t").stdout == "ready 9\n"
+    expect read_file_bytes("t/snapshot.partial") == first_section
   })
 }
 

@@ -9,6 +9,8 @@ pub fn serve(edit open: Store) -> Bool {
   claim never uses Stdout except [commit_and_reply]
 
   // A restart drops the snapshot that was under way, so catch up before taking any requests.
+  claim before io.write_stdout(_) { Store.keep_pace returned _ }
+
   open.keep_pace()
   var replies = "ready {open.log.position}\n", input = List<u8>(), has_refused = false
   loop {
