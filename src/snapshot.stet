@@ -93,6 +93,9 @@ pub fn Draft.copy_next_section(edit self, rows: [Row], position: Position) {
 }
 
 fn Draft.write_part(edit self, take part: List<u8>) {
+  claim if succeeds { @written - @synced < bytes_per_sync }
+  claim if @synced != old @synced { io.File.sync returned _ }
+
   @checksum = crc.crc32c(@checksum, part)
   part.put_le32(@checksum)
   @file.write_at(@written, part)

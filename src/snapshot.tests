@@ -53,6 +53,19 @@ test "a power failure leaves the old snapshot or the new one, and the new one on
   expect copied_at == [9, 11] or (copied_at == [5, 7] and not is_published)
 }
 
+test "a large draft is synced after each megabyte, and no more often" {
+  io.make_folders("d")
+  rows = List.filled(125_000, Row { number: 1, counter: 0 })
+  var draft = begin("d", Settings { ..settings, section_rows: 25_000 }, 0, rows.size)
+  var sync_counts = List<Int>()
+  for _ in 0..5 {
+    draft.copy_next_section(rows, 0)  // This writes 400 KB.
+    sync_counts.push(Disk.sync_yielding.calls.size)
+  }
+
+  expect sync_counts.map(count => count - sync_counts[0]) == [0, 0, 1, 1, 1]
+}
+
 test "a replaced snapshot is cut down as the next grows, unless a backup links to it" {
   original = saved_bytes()
   is_linked = each(false, true)

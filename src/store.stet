@@ -70,6 +70,10 @@ pub fn Store.keep_pace(edit self) {
   // So no update is ever turned away, or let through, for want of room.
   claim if succeeds { @log.has_room() }
 
+  // The snapshot that's replaced is kept open, or it would all be freed at once.
+  claim before Draft.publish(_, _) { snapshot.hold_outgoing returned _ }
+  claim if succeeds and @log.base != old @log.base { @outgoing is not none }
+
   budget = @log.budget
   while @log.position > @log.base + budget.lap_records() {
     start = @log.base + budget.lap_records()

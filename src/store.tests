@@ -82,6 +82,30 @@ test "sections are copied between updates, and the log is kept until the last on
   expect log_bytes() == 4 * 40
 }
 
+test "the store frees a replaced snapshot as fast as the next is synced" {
+  set_time_limit(120s)
+
+  // Each of the two sections is just over a megabyte, and so is synced as it's copied.
+  section_rows = 1 << 16
+  section_bytes = 16 * section_rows + 12
+  rows = List.filled_by(2 * section_rows, id => Row { number: id + 1, counter: 0 })
+  settings = new_store(360, section_rows).settings
+  var draft = snapshot.begin("d", settings, 0, rows.size)
+  for _ in 0..2 { draft.copy_next_section(rows, 0) }
+  _ = draft.publish(0)
+  replaced = io.open("d/snapshot")
+
+  var store = open("d", recover("d")), sizes = List<Int>()
+  for _ in 0..11 {
+    _ = store.update(:increment(0, 1))
+    store.keep_pace()
+    sizes.push(replaced.size())
+  }
+
+  // It's replaced at position 7, and the next snapshot's sections are copied at 9 and 11.
+  expect sizes == List.filled(8, 44 + 2 * section_bytes) + [section_bytes, section_bytes, 0]
+}
+
 test "a snapshot is never published ahead of the log" {
   var store = new_store(1080, 100)
   for number in 1..=13 { _ = store.update(:join(number)) }
