@@ -74,7 +74,7 @@ pub type ChangeLog {
   segment: io.File? = none,
   pending: List<u8> = [],
 }
-  claim @base <= @committed <= @position
+  claim @base <= @committed <= @position <= @base + @budget.max_records()
 
   // The log's records fit in its budget, with room for a spare copy of one segment.
   claim (@position - @base + @budget.segment_records()) * 40 <= @budget.bytes

@@ -41,6 +41,9 @@ pub fn serve(edit open: Store) -> Bool {
 
 // Adds the reply to a request, or else returns why it's refused.
 fn answer(edit open: Store, line: [u8], edit replies: Text) -> Text? {
+  proved require open.is_near_pace()
+  claim if succeeds { open.is_near_pace() }
+
   request = protocol.parse(line) catch BadLine(bad) { return bad.message }
   match request {
     :update(update) => {
@@ -59,6 +62,9 @@ fn answer(edit open: Store, line: [u8], edit replies: Text) -> Text? {
 fn commit_and_reply(edit open: Store, edit replies: Text) {
   claim before io.write_stdout(_) { Store.commit returned _ }
   claim Store.update never called
+
+  // The copying that's due is done now, while the client reads its replies.
+  claim if succeeds { open.is_on_pace_for(open.log.position) }
 
   open.commit()
   if not replies.is_empty() { io.write_stdout(replies) }

@@ -41,15 +41,15 @@ pub type Draft {
   pub readonly sections: Size,
   pub readonly copied: Size = 0,
   pub readonly newest: Position,  // It holds no change from after this position.
+  pub readonly row_count: Size,
+  pub readonly section_rows: SectionRows,
   folder: Path,
   file: io.File,
-  row_count: Size,
-  section_rows: SectionRows,
   checksum: u32 = 0,
   written: Size = 0,
   synced: Size = 0,
 }
-  claim @copied <= @sections
+  claim @copied <= @sections == @row_count.ceil_div(@section_rows)
 
 // Any earlier draft is dropped. It can't be resumed, since part of it may never reach the disk.
 pub fn begin(folder: Path, settings: Settings, start: Position, row_count: Size) -> Draft {

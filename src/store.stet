@@ -4,7 +4,7 @@ import ./change_log { ChangeLog }
 import ./changes { Change, is_table_after }
 import ./recovery { Recovery }
 import ./snapshot { Draft, Outgoing, Settings }
-import ./subscribers { Table, Update, is_change_for }
+import ./subscribers { Refusal, Table, Update, is_change_for }
 
 pub data NotEmpty {}
 
@@ -30,6 +30,35 @@ pub type Store {
     draft.start == @log.base + @log.budget.lap_records() and draft.newest <= @log.position
   }
 
+  claim if @draft is some(draft) {
+    draft.row_count <= @live.rows.size and draft.section_rows == @settings.section_rows
+  }
+
+  // A draft is never ahead of its pace.
+  claim if @draft is some(draft) {
+    draft.start < @log.position
+      and (draft.copied - 1) * @log.budget.lap_records()
+        < draft.sections * (@log.position - draft.start)
+  }
+
+// Exactly those sections have been copied that were due at this position.
+pub spec fn Store.is_on_pace_for(self, position: Int) -> Bool {
+  lap = @log.budget.lap_records()
+  records = position - (@log.base + lap)
+  draft = @draft else return records <= 0
+  0 < records and (draft.copied - 1) * lap < draft.sections * records <= draft.copied * lap
+}
+
+// The snapshot is at most one update behind its pace.
+pub spec fn Store.is_near_pace(self) -> Bool {
+  @is_on_pace_for(@log.position) or @is_on_pace_for(@log.position - 1)
+}
+
+// The table's sections divided among the updates of a lap, rounded up.
+spec fn Store.even_share(self) -> Int {
+  @live.rows.size.ceil_div(@settings.section_rows).ceil_div(@log.budget.lap_records())
+}
+
 // Makes what was recovered durable, and clears away what the last run left. The caller has held the
 // folder's lock since before the recovery.
 pub fn repair(folder: Path, recovered: Recovery) -> ChangeLog {
@@ -45,8 +74,16 @@ pub fn open(folder: Path, take recovered: Recovery) -> Store {
 }
 
 // Makes the update, which is safe only after the next `commit`. Fails with a Refusal if it can't be
-// made.
+// made. After `open`, call `keep_pace` first.
 pub fn Store.update(edit self, update: Update) -> Change {
+  proved require @is_near_pace()
+  claim if succeeds or fails Refusal { @is_near_pace() }
+
+  // No update waits for more than its even share of a snapshot.
+  claim if succeeds {
+    Draft.copy_next_section.calls.size <= (old self).even_share()
+  }
+
   claim if succeeds { is_change_for(result, update, old @live.rows) }
   claim if succeeds { is_table_after(@live.rows, old @live.rows, [result]) }
   claim if succeeds {
@@ -70,25 +107,51 @@ pub fn Store.keep_pace(edit self) {
   // So no update is ever turned away, or let through, for want of room.
   claim if succeeds { @log.has_room() }
 
+  claim if succeeds { @is_on_pace_for(@log.position) }
+  claim if succeeds and (old self).is_near_pace() {
+    Draft.copy_next_section.calls.size <= (old self).even_share()
+  }
+
   // The snapshot that's replaced is kept open, or it would all be freed at once.
   claim before Draft.publish(_, _) { snapshot.hold_outgoing returned _ }
   claim if succeeds and @log.base != old @log.base { @outgoing is not none }
 
   budget = @log.budget
-  while @log.position > @log.base + budget.lap_records() {
-    start = @log.base + budget.lap_records()
-    var draft = @draft.take() else snapshot.begin(@folder, @settings, start, @live.rows.size)
-    due = budget.sections_due(draft.sections, @log.position - start)
-    while draft.copied < due { draft.copy_next_section(@live.rows, @log.position) }
-    if edit @outgoing is some(outgoing) { outgoing.make_room_for(draft) }
-    if draft.copied < draft.sections {
-      @draft = draft
-      return
-    }
+  start = @log.base + budget.lap_records()
+  if @log.position <= start { return }
 
-    @log.commit()
-    outgoing = snapshot.hold_outgoing(@folder)
-    @log.trim(draft.publish(@log.committed))
-    @outgoing = outgoing
+  var draft = @draft.take() else snapshot.begin(@folder, @settings, start, @live.rows.size)
+  due = budget.sections_due(draft.sections, @log.position - start)
+  spec copied_before = draft.copied
+  prove if (old self).is_near_pace() { due - copied_before <= (old self).even_share() } by {
+    is_within_share(
+      budget.lap_records(),
+      draft.sections,
+      @live.rows.size.ceil_div(@settings.section_rows),
+      due - copied_before,
+    )
   }
+
+  while draft.copied < due {
+    invariant draft.copied <= due
+      and Draft.copy_next_section.calls.size == draft.copied - copied_before
+
+    draft.copy_next_section(@live.rows, @log.position)
+  }
+
+  if edit @outgoing is some(outgoing) { outgoing.make_room_for(draft) }
+  if draft.copied < draft.sections {
+    @draft = draft
+    return
+  }
+
+  @log.commit()
+  outgoing = snapshot.hold_outgoing(@folder)
+  @log.trim(draft.publish(@log.committed))
+  @outgoing = outgoing
+}
+
+proof fn is_within_share(lap: Int, sections: Size, all_sections: Size, count: Int) {
+  require lap > 0, sections <= all_sections, (count - 1) * lap < sections
+  claim count <= all_sections.ceil_div(lap)
 }
