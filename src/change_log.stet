@@ -69,6 +69,7 @@ pub type ChangeLog {
   pub readonly base: Position,
   pub readonly committed: Position,
   pub readonly position: Position,
+  pub readonly added: ProofOnly<List<Change>> = proof_only([]),  // Since it was opened.
   folder: Path,
   mark: io.File,
   segment: io.File? = none,
@@ -110,9 +111,10 @@ pub fn ChangeLog.has_room(self) -> Bool { @position - @base < @budget.max_record
 // The change is safe only after the next `commit`.
 pub fn ChangeLog.add(edit self, change: Change) {
   proved require @has_room()
-  claim @position == old @position + 1
+  claim @position == old @position + 1 and @added == old @added + [change]
 
   @position += 1
+  @added = proof_only(@added + [change])
   @pending.extend(record.encode(change, @position))
 
   // A segment is on the disk before the next is begun, so only the last can be torn.

@@ -17,6 +17,9 @@ import ./store
 // Segments are removed only by the function that checks them against a durable snapshot.
 claim never uses change_log.remove_segment except [change_log.remove_covered]
 
+// Every snapshot but a new table's empty one comes from the function that proves it true.
+claim never uses snapshot.Draft.publish except [store.create, store.Store.keep_pace]
+
 // No file is changed until the folder has been locked against every other command.
 claim before store.create(folder, _) { was_locked_alone(folder) }
 claim before store.repair(folder, _) { was_locked_alone(folder) }

@@ -10,6 +10,7 @@ import file_details
 import io
 import ./changes { Count, PhoneNumber, Position, Row }
 import ./damage { Damage }
+import ./history { Copies }
 import ./pacing { Budget, BudgetBytes }
 import ./replay { Image, SectionRows }
 
@@ -43,6 +44,7 @@ pub type Draft {
   pub readonly newest: Position,  // It holds no change from after this position.
   pub readonly row_count: Size,
   pub readonly section_rows: SectionRows,
+  pub readonly copies: ProofOnly<Copies>,
   folder: Path,
   file: io.File,
   checksum: u32 = 0,
@@ -50,6 +52,9 @@ pub type Draft {
   synced: Size = 0,
 }
   claim @copied <= @sections == @row_count.ceil_div(@section_rows)
+  claim @copies.start == @start and @copies.section_rows == @section_rows
+  claim @copies.copied_at.size == @copied
+  claim @copies.rows.size == min(@copied * @section_rows, @row_count)
 
 // Any earlier draft is dropped. It can't be resumed, since part of it may never reach the disk.
 pub fn begin(folder: Path, settings: Settings, start: Position, row_count: Size) -> Draft {
@@ -64,6 +69,9 @@ pub fn begin(folder: Path, settings: Settings, start: Position, row_count: Size)
     file: io.create_new("{folder}/{draft_name}", replacing: "{folder}/{file_name}"),
     row_count,
     section_rows: settings.section_rows,
+    copies: proof_only(
+      Copies { start, section_rows: settings.section_rows, copied_at: [], rows: [] }
+    ),
   }
 
   var header = copy magic.bytes
@@ -80,9 +88,10 @@ pub fn Draft.copy_next_section(edit self, rows: [Row], position: Position) {
   require @copied < @sections, position >= @newest
 
   from = @copied * @section_rows
+  to = min(from + @section_rows, @row_count)
   var section = List<u8>()
   section.put_le64(u64(position))
-  for row in rows[from..min(from + @section_rows, @row_count)] {
+  for row in rows[from..to] {
     section.put_le64(u64(row.number))
     section.put_le64(u64(row.counter))
   }
@@ -90,6 +99,7 @@ pub fn Draft.copy_next_section(edit self, rows: [Row], position: Position) {
   @write_part(section)
   @copied += 1
   @newest = position
+  @copies = proof_only(@copies.with_section(position, rows[from..to]))
 }
 
 fn Draft.write_part(edit self, take part: List<u8>) {

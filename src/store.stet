@@ -1,7 +1,8 @@
 // A table that's open for updates. It logs each one, and copies sections of a snapshot in between.
 import io
 import ./change_log { ChangeLog }
-import ./changes { Change, is_table_after }
+import ./changes { Change, Row, is_possible, is_table_after, never_shrinks }
+import ./history { Run, copy_is_true }
 import ./recovery { Recovery }
 import ./snapshot { Draft, Outgoing, Settings }
 import ./subscribers { Refusal, Table, Update, is_change_for }
@@ -23,15 +24,27 @@ pub type Store {
   pub readonly log: ChangeLog,
   folder: Path,
   settings: Settings,
+  opened_rows: ProofOnly<List<Row>>,
   draft: Draft? = none,
   outgoing: Outgoing? = none,
 }
+  // The live table is what the logged changes have made of the recovered one.
+  claim is_table_after(@live.rows, @opened_rows, @log.added)
+  claim is_possible(@opened_rows, @log.added)
+
+  claim @settings.budget == @log.budget
+
+  // What has been copied so far is true.
   claim if @draft is some(draft) {
-    draft.start == @log.base + @log.budget.lap_records() and draft.newest <= @log.position
+    run = run_of(@opened_rows, @log)
+    run.covers(draft.start, draft.row_count) and run.has_true_rows(draft.copies)
   }
 
   claim if @draft is some(draft) {
-    draft.row_count <= @live.rows.size and draft.section_rows == @settings.section_rows
+    draft.start == @log.base + @log.budget.lap_records()
+      and draft.newest <= @log.position
+      and draft.row_count <= @live.rows.size
+      and draft.section_rows == @settings.section_rows
   }
 
   // A draft is never ahead of its pace.
@@ -40,6 +53,10 @@ pub type Store {
       and (draft.copied - 1) * @log.budget.lap_records()
         < draft.sections * (@log.position - draft.start)
   }
+
+spec fn run_of(opened_rows: [Row], log: ChangeLog) -> Run {
+  Run { opened_at: log.position - log.added.size, opened_rows, changes: log.added }
+}
 
 // Exactly those sections have been copied that were due at this position.
 pub spec fn Store.is_on_pace_for(self, position: Int) -> Bool {
@@ -68,9 +85,21 @@ pub fn repair(folder: Path, recovered: Recovery) -> ChangeLog {
 
 // The caller holds the folder's lock for as long as it has the store.
 pub fn open(folder: Path, take recovered: Recovery) -> Store {
+  claim if succeeds {
+    result.live.rows == result.opened_rows == old recovered.live.rows
+      and result.log.position == old recovered.log.base + old recovered.log.changes.size
+      and result.log.added == []
+  }
+
   log = repair(folder, recovered)
   settings = recovered.saved.settings
-  Store { live: take recovered.live, log, folder, settings }
+  Store {
+    opened_rows: proof_only(recovered.live.rows),
+    live: take recovered.live,
+    log,
+    folder,
+    settings,
+  }
 }
 
 // Makes the update, which is safe only after the next `commit`. Fails with a Refusal if it can't be
@@ -112,6 +141,16 @@ pub fn Store.keep_pace(edit self) {
     Draft.copy_next_section.calls.size <= (old self).even_share()
   }
 
+  // Each section is given the live rows, with the position at which they stand.
+  claim before Draft.copy_next_section(_, rows, position) {
+    rows == old @live.rows and position == old @log.position
+  }
+
+  // So a snapshot is published only if it's true.
+  claim before Draft.publish(draft, _) {
+    run_of(old @opened_rows, old @log).is_true_snapshot(draft.copies)
+  }
+
   // The snapshot that's replaced is kept open, or it would all be freed at once.
   claim before Draft.publish(_, _) { snapshot.hold_outgoing returned _ }
   claim if succeeds and @log.base != old @log.base { @outgoing is not none }
@@ -122,6 +161,7 @@ pub fn Store.keep_pace(edit self) {
 
   var draft = @draft.take() else snapshot.begin(@folder, @settings, start, @live.rows.size)
   due = budget.sections_due(draft.sections, @log.position - start)
+  proof never_shrinks(@opened_rows, @log.added, @log.added.size)
   spec copied_before = draft.copied
   prove if (old self).is_near_pace() { due - copied_before <= (old self).even_share() } by {
     is_within_share(
@@ -136,6 +176,15 @@ pub fn Store.keep_pace(edit self) {
     invariant draft.copied <= due
       and Draft.copy_next_section.calls.size == draft.copied - copied_before
 
+    invariant run_of(@opened_rows, @log).has_true_rows(draft.copies)
+
+    proof copy_is_true(
+      run_of(@opened_rows, @log),
+      draft.copies,
+      @live.rows,
+      @log.position,
+      min(draft.copies.rows.size + draft.section_rows, draft.row_count),
+    )
     draft.copy_next_section(@live.rows, @log.position)
   }
 
