@@ -82,3 +82,35 @@ pub proof fn never_shrinks(base: [Row], changes: [Change], done: Int) {
     size_after(base, changes[..earlier]) <= size_after(base, changes[..done])
   }
 }
+
+// It makes no difference whether later changes are made to the table that earlier ones produced, or
+// all are made from the start.
+pub proof fn carries_on(base: [Row], earlier: [Change], middle: [Row], later: [Change]) {
+  require is_possible(base, earlier), is_table_after(middle, base, earlier)
+  claim size_after(middle, later) == size_after(base, earlier + later)
+  claim every id: Id {
+    number_after(middle, later, id) == number_after(base, earlier + later, id)
+      and counter_after(middle, later, id) == counter_after(base, earlier + later, id)
+  }
+
+  decreases later.size
+
+  if later.is_empty() {
+    nobody_is_early(base, earlier)
+  } else {
+    carries_on(base, earlier, middle, later[..later.size - 1])
+    prove (earlier + later)[..earlier.size + later.size - 1] == earlier + later[..later.size - 1]
+  }
+}
+
+// No change touches a subscriber who hasn't joined yet.
+proof fn nobody_is_early(base: [Row], changes: [Change]) {
+  require is_possible(base, changes)
+  claim every id: Id {
+    if id >= size_after(base, changes) {
+      number_after(base, changes, id) == 0 and counter_after(base, changes, id) == 0
+    }
+  }
+
+  if not changes.is_empty() { nobody_is_early(base, changes[..changes.size - 1]) }
+}
