@@ -99,7 +99,6 @@ pub proof fn carries_on(base: [Row], earlier: [Change], middle: [Row], later: [C
     nobody_is_early(base, earlier)
   } else {
     carries_on(base, earlier, middle, later[..later.size - 1])
-    prove (earlier + later)[..earlier.size + later.size - 1] == earlier + later[..later.size - 1]
   }
 }
 

@@ -49,8 +49,6 @@ pub proof fn copy_is_true(run: Run, copies: Copies, live: [Row], position: Posit
   require run.has_true_rows(copies), copies.rows.size == copies.copied_at.size * copies.section_rows
   require copies.rows.size <= to <= min(copies.rows.size + copies.section_rows, live.size)
   claim run.has_true_rows(copies.with_section(position, live[copies.rows.size..to]))
-
-  prove every id in copies.rows.size..to { id / copies.section_rows == copies.copied_at.size }
 }
 
 // `history` is every change from the empty table on. It leads to the table that the run opened, has
@@ -90,6 +88,7 @@ pub proof fn replays_exactly(
   // Given these, the replay is proved not to turn it down.
   claim is_snapshot_of(image, base, log) and is_possible(base, log)
 
+  // Each row is true of the whole history, and so of the part from the snapshot's start.
   prove every id in 0..image.rows.size {
     position = image.copied_at[id / image.section_rows]
     image.start <= position <= history.size
@@ -99,16 +98,13 @@ pub proof fn replays_exactly(
     position = image.copied_at[id / image.section_rows]
     agrees_between(history, run.opened_rows, run.opened_at, position)
     agrees_between(history, base, image.start, position)
-    prove run.changes[..position - run.opened_at] == history[run.opened_at..position]
-    prove log[..position - image.start] == history[image.start..position]
   }
 
+  // The snapshot has all who were there at its start, and nobody who never joined.
   covered = max(image.start, run.opened_at)
   agrees_between(history, run.opened_rows, run.opened_at, covered)
-  prove run.changes[..covered - run.opened_at] == history[run.opened_at..covered]
   never_shrinks([], history, covered)
   never_shrinks(base, log, log.size)
-  prove base.size <= image.rows.size
   prove image.rows.size <= size_after(base, log) by {
     if image.rows.size > 0 {
       prove image.rows.size - 1 < size_after(
@@ -118,14 +114,11 @@ pub proof fn replays_exactly(
     }
   }
 
-  prove is_snapshot_of(image, base, log)
+  // The log's changes can follow one another from `base`, and lead where the history does.
   prove every done in 0..log.size { can_follow(base, log[..done], log[done]) } by {
     agrees_between(history, base, image.start, image.start + done)
-    prove log[..done] == history[image.start..image.start + done]
-    prove can_follow([], history[..image.start + done], history[image.start + done])
   }
 
-  prove is_possible(base, log)
   agrees_between(history, base, image.start, history.size)
 }
 
@@ -139,5 +132,4 @@ proof fn agrees_between(history: [Change], rows: [Row], from: Int, to: Int) {
   }
 
   carries_on([], history[..from], rows, history[from..to])
-  prove history[..from] + history[from..to] == history[..to]
 }
