@@ -87,19 +87,49 @@ pub fn begin(folder: Path, settings: Settings, start: Position, row_count: Size)
 pub fn Draft.copy_next_section(edit self, rows: [Row], position: Position) {
   require @copied < @sections, position >= @newest
 
-  from = @copied * @section_rows
-  to = min(from + @section_rows, @row_count)
-  var section = List<u8>()
-  section.put_le64(u64(position))
-  for row in rows[from..to] {
-    section.put_le64(u64(row.number))
-    section.put_le64(u64(row.counter))
+  // The section that's written is the one that `copies` gains.
+  claim if succeeds {
+    section = (old self).next_section(rows)
+    @copies == (old @copies).with_section(position, section) and Draft.write_part.calls.size == 1
   }
 
-  @write_part(section)
+  claim before Draft.write_part(_, part) {
+    is_section(part, position, (old self).next_section(rows))
+  }
+
+  from = @copied * @section_rows
+  section = rows[from..min(from + @section_rows, @row_count)]
+  @write_part(encode_section(position, section))
   @copied += 1
   @newest = position
-  @copies = proof_only(@copies.with_section(position, rows[from..to]))
+  @copies = proof_only(@copies.with_section(position, section))
+}
+
+spec fn Draft.next_section(self, rows: [Row]) -> [Row] {
+  end = min(@copies.rows.size + @section_rows, min(@row_count, rows.size))
+  rows[min(@copies.rows.size, end)..end]
+}
+
+// These bytes are a section, less its checksum, that has this position and these rows.
+spec fn is_section(part: [u8], position: Position, rows: [Row]) -> Bool {
+  part.size == 8 + 16 * rows.size and part.le_i64(0) == position and every n in 0..rows.size {
+    part.le_i64(8 + 16 * n) == rows[n].number and part.le_i64(16 + 16 * n) == rows[n].counter
+  }
+}
+
+fn encode_section(position: Position, rows: [Row]) -> List<u8> {
+  claim is_section(result, position, rows)
+
+  var part = List<u8>()
+  part.put_le64(u64(position))
+  for done, row in rows {
+    invariant is_section(part, position, rows[..done])
+
+    part.put_le64(u64(row.number))
+    part.put_le64(u64(row.counter))
+  }
+
+  part
 }
 
 fn Draft.write_part(edit self, take part: List<u8>) {
@@ -208,9 +238,22 @@ fn parse_header(part: [u8]) -> Header? {
 
 // Adds the section's rows, and returns the position at which it was copied.
 fn parse_section(part: [u8], start: Position, edit rows: List<Row>) -> Position? {
+  // A section reads back as it was written.
+  claim every copied_at: Position {
+    every section: [Row] {
+      if copied_at >= start and is_section(part, copied_at, section) {
+        result == copied_at and rows == old rows + section
+      }
+    }
+  }
+
   position = try Position.of(try part.le_i64(0))
   if position < start { return none }
   for at in position_bytes..part.size by row_bytes {
+    invariant every section: [Row] {
+      if is_section(part, position, section) { rows == old rows + section[..(at - 8) / 16] }
+    }
+
     number = try PhoneNumber.of(try part.le_i64(at))
     rows.push(Row { number, counter: try Count.of(try part.le_i64(at + 8)) })
   }
