@@ -70,6 +70,59 @@ test "a lost segment is reported, even the last" {
   expect read("d", budget, 0, 0) fails Damage(e) and e == missing_record(first)
 }
 
+test "a gap in the log is reported even without the mark" {
+  _ = log_of(7)
+  io.remove("d/committed")
+  first = each(1, 4)
+  remove_segment("d", first)
+  expect read("d", budget, 0, 0) fails Damage(e) and e == missing_record(first)
+}
+
+test "what recovery has committed is marked, so later damage to it isn't taken for a torn end" {
+  _ = log_of(2)
+  io.remove("d/committed")
+  _ = reopen()
+  io.open_to_write("d/log.000000000001").resize(record_bytes)
+  expect read("d", budget, 0, 0) fails Damage(e) and e == missing_record(2)
+}
+
+test "a mark with a damaged byte isn't believed, and one that can't be read is an error" {
+  _ = log_of(2)
+  var mark = io.read("d/committed")
+  mark[each(0..12)] ^= 1
+  io.save("d/committed", mark)
+  expect read("d", budget, 0, 0).changes == increments(2)
+
+  Fs.denied = ["d/committed"]
+  expect read("d", budget, 0, 0) fails io.Error { reason: :denied, .. }
+}
+
+test "segments from a table with another budget are reported" {
+  _ = log_of(4)
+  expect read("d", Budget { bytes: 720 }, 0, 0) fails Damage {
+    what: "log.000000000001 doesn't fit this table's log",
+  }
+
+  expect read("d", Budget { bytes: 1440 }, 0, 0) fails Damage {
+    what: "log.000000000004 doesn't fit this table's log",
+  }
+}
+
+test "a log that's longer than two laps isn't opened" {
+  _ = log_of(24)
+  io.save("d/log.000000000025", record.encode(:increment(0, 24), 25))
+  expect reopen() fails Damage { what: "the log is longer than its budget allows" }
+}
+
+test "a file that's only named like a segment is neither read nor deleted" {
+  var log = log_of(13)
+  stray: Path = "d/{each("log.1", "log.0000000000013", "log.000000000001.bak")}"
+  io.save(stray, "notes")
+  expect read("d", budget, 0, 0).changes == increments(13)
+  log.trim(snapshot_at(12))
+  expect list_segments("d") == [13] and io.exists(stray)
+}
+
 test "without its mark, the log still has to reach what the snapshot has seen" {
   _ = log_of(2)
   io.save("d/committed", each("", "spoiled mark"))

@@ -43,6 +43,18 @@ test "a snapshot that's cut short or has grown is noticed" {
   expect read("d") fails Damage { .. }
 }
 
+test "a start or a position that no run could have written is noticed" {
+  io.make_folders("d")
+  save(5)  // A lap is 4 records.
+  expect read("d") fails Damage { what: "the snapshot's header is damaged" }
+
+  var draft = begin("d", settings, 4, 1)
+  draft.newest = 0
+  draft.copy_next_section(rows_with(1), 3)
+  _ = draft.publish(4)
+  expect read("d") fails Damage { what: "section 0 of the snapshot is missing or damaged" }
+}
+
 test "a power failure leaves the old snapshot or the new one, and the new one once it's published" {
   _ = saved_bytes()
   Disk.power_loss_after = each(0..14)
