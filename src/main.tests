@@ -1,4 +1,5 @@
 // These tests run the real main on a simulated machine.
+import codec
 import sim
 import server/scenarios {
   CommandResult, becomes_true, main_host, read_file_bytes, remove_file, run_command, start_command,
@@ -171,6 +172,49 @@ test "a damaged table is reported, and left as it is" {
     expect run_command(each("apply t", "recover t", "dump t"), input: "join +33\n")
       == stopped(3, "the table is damaged: log record 1 is missing or damaged")
     expect read_file_bytes("t/log.000000000001") == log
+  })
+}
+
+// Worked out from the layouts that the modules describe, and not by this program. A change to both
+// a writer and its reader would pass every other test, and lose the tables that users have.
+const saved_files: List<(Text, Text)> = [
+  (
+    "snapshot",
+    "535542534e4150316801000000000000010000000000000004000000000000000200000000000000e0773eb1"
+      + "05000000000000000b000000000000000f00000000000000077840f7"
+      + "07000000000000000b00000000000000070000000000000089c4295e",
+  ),
+  (
+    "log.000000000005",
+    "0200000000000000000000000a0000000000000000000000000000000000000000000000bec21b5a",
+  ),
+  (
+    "log.000000000006",
+    "030000000000000000000000160000000000000001000000000000000b00000000000000eac13805",
+  ),
+  (
+    "log.000000000007",
+    "010000000200000000000000210000000000000000000000000000000000000000000000b31104b0",
+  ),
+  ("committed", "07000000000000008eb77176"),
+]
+
+test "the layout of every file stays as it is" {
+  scenarios.run(main, autostart: false, () => {
+    for (name, hex) in saved_files {
+      write_file("saved/{name}", codec.from_hex(hex) else panic("the sample isn't hex"))
+    }
+
+    expect run_command("dump saved") == CommandResult { stdout: "0 +22 15\n1 +11 7\n2 +33 0\n" }
+
+    _ = run_command("create t --log-budget 360 --section-rows 1")
+    _ = run_command(
+      "apply t",
+      input: "join +11\njoin +22\nincrement 0 5\nincrement 1 7\nincrement 0 10\nswap 0 1\njoin +33\n",
+    )
+    for (name, _) in saved_files {
+      expect read_file_bytes("t/{name}") == read_file_bytes("saved/{name}")
+    }
   })
 }
 
