@@ -1,9 +1,10 @@
 // These tests run the real main on a simulated machine.
 import codec
+import file_details
 import sim
 import server/scenarios {
-  CommandResult, becomes_true, main_host, read_file_bytes, remove_file, run_command, start_command,
-  write_file,
+  CommandResult, becomes_true, main_host, read_file_bytes, remove_file, run_command, set_disk_fault,
+  start_command, write_file,
 }
 
 with scenarios
@@ -215,6 +216,28 @@ test "the layout of every file stays as it is" {
     for (name, _) in saved_files {
       expect read_file_bytes("t/{name}") == read_file_bytes("saved/{name}")
     }
+  })
+}
+
+test "a new folder is private, and a snapshot keeps the permissions of the one it replaces" {
+  with_table(() => {
+    expect file_details.metadata("t", follow: true)?.mode == 0o700
+    file_details.chmod("t/snapshot", 0o640)
+    _ = run_command("apply t", input: "join +11\n" + "increment 0 1\n".repeat(8))
+    expect run_command("recover t").stdout.starts_with("snapshot: 1 subscriber in 1 section")
+    expect file_details.metadata("t/snapshot", follow: true)?.mode == 0o640
+  })
+}
+
+test "when a sync fails, apply stops without answering" {
+  with_table(() => {
+    running = start_command("apply t")
+    running.type_text("join +11\n")
+    expect becomes_true(1s, () => running.stdout() == "ready 0\nok 1 subscriber 0\n")
+    set_disk_fault(:error)
+    running.type_text("increment 0 1\nget 0\n")
+    expect running.wait_for_exit(1s) == 4
+    expect running.stdout() == "ready 0\nok 1 subscriber 0\n"
   })
 }
 
