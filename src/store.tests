@@ -69,6 +69,38 @@ test "after every commit, recovery gives the model's table and the log is within
   }
 }
 
+fn is_log_within_360_bytes() -> Bool {
+  Fs.files.map((name, bytes) => if name.starts_with("d/log.") { bytes.size } else { 0 }).sum()
+    <= 360
+}
+
+test "the log is within its budget at every instant, even as recovery copies from a full one" {
+  var store = new_store(360, 1)
+  always(is_log_within_360_bytes, () => {
+    for number in 1..=20 {
+      _ = store.update(:join(number))
+      if number % 4 == 0 {
+        // Without the mark, the last segment is in doubt, and recovery copies it.
+        expect log_bytes() == min(number, 8) * 40
+        io.remove("d/committed")
+        store = open("d", recover("d"))
+      }
+    }
+  })
+}
+
+test "recovery deletes the segments that a published snapshot left behind" {
+  var store = new_store(360, 4)
+  for number in 1..=5 { _ = store.update(:join(number)) }
+  first_segment = io.read("d/log.000000000001")
+  for _ in 0..3 { _ = store.update(:swap(0, 4)) }
+  store.keep_pace()
+
+  io.save("d/log.000000000001", first_segment)  // A power failure can bring it back.
+  _ = repair("d", recover("d"))
+  expect not io.exists("d/log.000000000001") and log_bytes() == 4 * 40
+}
+
 test "sections are copied between updates, and the log is kept until the last one" {
   var store = new_store(360, 1)
   for number in 1..=4 { _ = store.update(:join(number)) }
