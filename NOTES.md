@@ -10,6 +10,9 @@ SPEC.md is a brief, so these were decided here. The owner may want them otherwis
   between one update and the next, and updates slow down. None is refused.
 - **What if recovery finds damage, or a number with two owners?** It says so, changes nothing and
   serves nothing. It doesn't guess.
+- **How long may an update wait?** No limit is set, beyond rule 7. A join that makes the index of
+  numbers grow waits longer in a larger table, and the deletion of old segments takes longer with a
+  larger budget. Either can reach a tenth of a second, and README.md has the figures.
 
 ## Rules that must always hold
 1. An update that was answered `ok` is never lost, whether the program is killed or the power fails.

@@ -74,8 +74,18 @@ were made. Send the rest again.
 - A swap's record has the number that each side ends up with, so either half can be applied alone.
 
 On a 4-core virtual machine with a fast disk, ten million subscribers took 700 MB of memory and
-about a second to recover. With a 16M budget, a batch of 100 updates was answered in 0.2 ms
-typically and 8 ms at worst, over several whole snapshots.
+about a second to recover. `slow/waits.py ./subtable` measures how long a batch of 500 updates waits
+for its replies. On that machine:
+
+| Updates | Budget | Typical | Worst | When the worst came |
+|-|-|-|-|-|
+| Increments and swaps among ten million | 64M | 0.5 ms | 13 ms | As a snapshot finished |
+| The same | 1G | 0.4 ms | 100 ms | As a snapshot finished |
+| Joins, up to ten million | 64M | 0.2 ms | 150 ms | At 8.4 million subscribers |
+
+So two pauses aren't spread out. A finished snapshot has four segments deleted at once, which takes
+longer with a larger budget. And the index of numbers is rebuilt whenever the table reaches a power
+of two, which took about 25 ms at 2.1 million subscribers, 60 ms at 4.2 and 105 to 150 ms at 8.4.
 
 ## What's proved, and what's tested
 **Proved, for every input:**
