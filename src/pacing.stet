@@ -19,7 +19,12 @@ pub fn Budget.segment_records(self) -> Size {
   @bytes / (segments_per_budget * record_bytes)
 }
 
-pub fn Budget.lap_records(self) -> Int { segments_per_lap * @segment_records() }
+pub fn Budget.lap_records(self) -> Int {
+  // It's one record for every 90 bytes, rounded down to whole segments.
+  claim result * 90 <= @bytes < (result + 4) * 90
+
+  segments_per_lap * @segment_records()
+}
 
 // The most records that the log may hold.
 pub fn Budget.max_records(self) -> Int {

@@ -60,6 +60,7 @@ fn answer(edit open: Store, line: [u8], edit replies: Text) -> Text? {
 }
 
 fn commit_and_reply(edit open: Store, edit replies: Text) {
+  proved require open.is_near_pace()
   claim before io.write_stdout(_) { Store.commit returned _ }
   claim Store.update never called
 
