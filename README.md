@@ -88,26 +88,46 @@ longer with a larger budget. And the index of numbers is rebuilt whenever the ta
 of two, which took about 25 ms at 2.1 million subscribers, 60 ms at 4.2 and 105 to 150 ms at 8.4.
 
 ## What's proved, and what's tested
+The proofs are about values in memory and the order of calls. They stop at the files: none says
+what's on the disk after a crash.
+
 **Proved, for every input:**
-- Given sections that are true copies at their noted positions, and the changes since the snapshot
-  began, replay succeeds and gives exactly the table that those changes produce in order. So no
-  increment is repeated and no swap is half done. The live table follows the same definition.
 - The table refuses an update just for the reasons in NOTES.md, and is then unchanged. An accepted
-  one changes it as was asked, and is added to the log. A log record decodes to the change that was
-  encoded.
+  one changes it as was asked, and is added to the log. So the live table is always what the logged
+  changes make of the recovered one, in order.
+- Each section is given the live rows, with the position at which they stand. A snapshot is
+  published only if every row in it is true in that way, and it has everyone who had joined by its
+  start.
+- Given such a snapshot and the changes since its start, replay doesn't turn them down, and gives
+  exactly the table that all the changes produce in order, across any restarts. So no increment is
+  repeated and no swap is half done. This assumes that the files give back that snapshot and those
+  changes.
+- A log record decodes to the change that was encoded, and a section's bytes to its position and
+  rows. Where they go in the files, and the snapshot's header and checksums, are only tested.
 - No number has two owners, in the live table or a recovered one.
 - Replies are written only after a commit, and a commit of new records syncs.
 - A snapshot is published only when all its sections have been copied, it has been synced and it
-  isn't ahead of the committed log. A segment is deleted only if it ends at or before the start of
-  a snapshot that was just published, or was read whole at startup and its folder synced.
+  isn't ahead of the committed log. Recovery never accepts one that's ahead of the log it has read.
+- A segment is deleted only if it ends at or before the start of a snapshot that was just published,
+  or was read whole at startup and its folder synced. Finding segments by their names is only
+  tested.
 - The records that the log keeps, and a spare segment, fit in the budget, and pacing always leaves
-  room for the next update. Each update makes at most its even share of sections due, rounded up.
+  room for the next update. The files' sizes are only tested.
+- `apply` catches up with the snapshot's pace before it's ready. After that, an update waits for at
+  most its even share of sections, rounded up, where a snapshot is shared among about one update for
+  every 90 bytes of the budget. This counts sections, and says nothing of time.
+- The snapshot that's replaced is kept open, so that it isn't freed at once. Cutting it down as the
+  next one grows is only tested.
+- No command changes a table's files before it has taken an exclusive lock, and `dump` changes none.
+  That the lock is kept to the end, and keeps other commands out, is only tested.
 
-**Only tested:** that the files hold what was meant to be in them, which includes each section
-being a true copy, and that their sizes stay within the budget; that nothing acknowledged is lost
-or repeated; telling a torn end from damage; parsing; and the report. The tests compare with a plain
-model, simulate kills, power failures and a failing disk at each file operation, run two commands at
-once, kill the built program at random, and run a million subscribers through it.
+**Also only tested:** that nothing acknowledged is lost or repeated after a crash; telling a torn
+end from damage; that the files' layout doesn't change; permissions; parsing; the wording of
+replies; and the report. The tests compare with a plain model, simulate kills, power failures and a
+failing disk at each file operation, run two commands at once, kill the built program at random, and
+run a million subscribers through it. No test limits how long an update waits: those times were
+measured by hand.
 
-**Checked at each recovery:** every checksum, that the log has no gap and reaches the last position
-known to be committed, and that each number has one owner.
+**Checked at each recovery:** every checksum, that the log has no gap and reaches both the last
+position known to be committed and the snapshot's newest section, and that each number has one
+owner.
