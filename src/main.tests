@@ -66,6 +66,24 @@ test "a request is answered as soon as its line is whole, and other commands are
   })
 }
 
+test "a run keeps to its own table when the folder is moved and another takes its name" {
+  with_table(() => {
+    running = start_command("apply t")
+    running.type_text("join +11\n")
+    expect becomes_true(1s, () => running.stdout() == "ready 0\nok 1 subscriber 0\n")
+
+    io.rename("t", "moved")
+    _ = run_command("create t --log-budget 720 --section-rows 1")
+    _ = run_command("apply t", input: "join +22\n" + "increment 0 500\n".repeat(3))
+
+    running.type_text("increment 0 1\n".repeat(20))  // That's enough for two snapshots.
+    running.close_input()
+    expect running.wait_for_exit(1s) == 0
+    expect run_command("dump t") == CommandResult { stdout: "0 +22 1500\n" }
+    expect run_command("dump moved") == CommandResult { stdout: "0 +11 20\n" }
+  })
+}
+
 test "while the folder is being copied, only a dump is let in" {
   with_table(() => {
     _ = run_command("apply t", input: "join +11\n")
