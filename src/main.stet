@@ -1,5 +1,6 @@
 // The command line. README.md describes each command and exit code.
 import cli
+import file_details
 import io
 import settings
 import system
@@ -19,6 +20,15 @@ claim never uses change_log.remove_segment except [change_log.remove_covered]
 
 // Every snapshot but a new table's empty one comes from the function that proves it true.
 claim never uses snapshot.Draft.publish except [store.create, store.Store.keep_pace]
+
+// A name can come to lead to another folder. So only `lock` looks it up, and every file is reached
+// through the folder that it opened.
+claim never uses files except [
+  io.make_private_folders, lock, io.Folder.create_new, io.Folder.exists, io.Folder.list_names,
+  io.Folder.open, io.Folder.open_to_write, io.Folder.read, io.Folder.remove, io.Folder.rename,
+  io.Folder.stage, io.Folder.sync, io.File.read_exact, io.File.resize, io.File.size, io.File.sync,
+  io.File.write_at, file_details.metadata_of,
+]
 
 // No file is changed until the folder has been locked against every other command.
 claim before store.create(folder, _) { was_locked_alone(folder) }
