@@ -27,14 +27,19 @@ pub data Contents {
 pub data Segment { first: Position, bytes: List<u8> }
 
 // Changes nothing. The log is damaged if it ends before `known_committed`, or before its mark.
-pub fn read(folder: Path, budget: Budget, base: Position, known_committed: Position) -> Contents {
+pub fn read(
+  folder: io.Folder,
+  budget: Budget,
+  base: Position,
+  known_committed: Position,
+) -> Contents {
   claim if succeeds { result.base == base and result.end() >= known_committed }
 
   marked = read_mark(folder) else 0
   var contents = Contents { base, changes: [], torn_bytes: 0, unsettled: none }
   for first in list_segments(folder).filter(first => first > base) {
     if first != contents.end() + 1 { fail missing_record(contents.end() + 1) }
-    var bytes = io.read("{folder}/{segment_name(first)}")
+    var bytes = folder.read(segment_name(first))
     if (first - 1) % budget.segment_records() != 0
         or bytes.size > budget.segment_records() * record_bytes {
       fail Damage { what: "{segment_name(first)} doesn't fit this table's log" }
@@ -70,7 +75,7 @@ pub type ChangeLog {
   pub readonly committed: Position,
   pub readonly position: Position,
   pub readonly added: ProofOnly<List<Change>> = proof_only([]),  // Since it was opened.
-  folder: Path,
+  folder: read io.Folder,
   mark: io.File,
   segment: io.File? = none,
   pending: List<u8> = [],
@@ -81,7 +86,9 @@ pub type ChangeLog {
   claim (@position - @base + @budget.segment_records()) * 40 <= @budget.bytes
 
 // Clears up after the last run, and commits whatever it left in doubt.
-pub fn open(folder: Path, budget: Budget, contents: Contents, snapshot: Durable) -> ChangeLog {
+pub fn open(folder: io.Folder, budget: Budget, contents: Contents, snapshot: Durable) -> ChangeLog {
+  from folder
+
   require snapshot.start == contents.base
   claim if succeeds { result.position == contents.end() }
 
@@ -89,18 +96,18 @@ pub fn open(folder: Path, budget: Budget, contents: Contents, snapshot: Durable)
     fail Damage { what: "the log is longer than its budget allows" }
   }
 
-  io.remove("{folder}/{spare_name}", durable: false)
+  folder.remove(spare_name, durable: false)
   remove_covered(folder, budget, snapshot)
 
   // A sync wouldn't do here. After one has failed, Linux still reads back the bytes that it lost,
   // and lets later syncs succeed. Only a new copy is sure to be on the disk.
   if contents.unsettled is some(segment) {
     name = segment_name(segment.first)
-    io.stage("{folder}/{name}", segment.bytes, at: "{folder}/{spare_name}", durable: false)
-    io.rename("{folder}/{spare_name}", "{folder}/{name}")
+    folder.stage(name, segment.bytes, at: spare_name, durable: false)
+    folder.rename(spare_name, name)
   }
 
-  mark = io.open_to_write("{folder}/{mark_name}")
+  mark = folder.open_to_write(mark_name)
   end = contents.end()
   write_mark(mark, end)
   ChangeLog { budget, base: contents.base, committed: end, position: end, folder, mark }
@@ -131,8 +138,7 @@ pub fn ChangeLog.commit(edit self) {
 
   if @committed == @position { return }
   earlier = @committed % @budget.segment_records()
-  segment =
-    @segment.take() else io.open_to_write("{@folder}/{segment_name(@committed - earlier + 1)}")
+  segment = @segment.take() else @folder.open_to_write(segment_name(@committed - earlier + 1))
 
   segment.write_at(earlier * record_bytes, @pending)
   segment.sync()
@@ -152,7 +158,7 @@ pub fn ChangeLog.trim(edit self, snapshot: Durable) {
 }
 
 // A power failure may bring a segment back, which does no harm: the next run removes it again.
-fn remove_covered(folder: Path, budget: Budget, snapshot: Durable) {
+fn remove_covered(folder: io.Folder, budget: Budget, snapshot: Durable) {
   claim before remove_segment(_, first) { first + budget.segment_records() - 1 <= snapshot.start }
 
   for first in list_segments(folder) {
@@ -161,15 +167,15 @@ fn remove_covered(folder: Path, budget: Budget, snapshot: Durable) {
   }
 }
 
-fn remove_segment(folder: Path, first: Position) {
-  io.remove("{folder}/{segment_name(first)}", durable: false)
+fn remove_segment(folder: io.Folder, first: Position) {
+  folder.remove(segment_name(first), durable: false)
 }
 
 fn segment_name(first: Position) -> Text { "{segment_prefix}{first.zero_pad(12)}" }
 
 // Returns each segment's first position, in order.
-fn list_segments(folder: Path) -> List<Position> {
-  io.list_names(folder)
+fn list_segments(folder: io.Folder) -> List<Position> {
+  folder.list_names()
     .filter_map(name => {
       digits = try name.strip_prefix(segment_prefix)
       first = try Position.of(try digits.parse_digits(10))
@@ -188,8 +194,8 @@ fn mark_bytes(position: Position) -> List<u8> {
 fn write_mark(mark: io.File, position: Position) { mark.write_at(0, mark_bytes(position)) }
 
 // Returns none if there's no mark yet, or a power failure has spoiled it.
-fn read_mark(folder: Path) -> Position? {
-  bytes = io.read("{folder}/{mark_name}") catch io.Error { reason: :missing, .. } { return none }
+fn read_mark(folder: io.Folder) -> Position? {
+  bytes = folder.read(mark_name) catch io.Error { reason: :missing, .. } { return none }
   position = try Position.of(try bytes.le64(0))
   if bytes == mark_bytes(position) { position } else { none }
 }

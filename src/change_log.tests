@@ -3,136 +3,154 @@ import ./replay { Image }
 
 with Fs, Disk, FileInfo, FileControl = FakeDisk.new()
 
+// A power failure closes it, so call this again after one.
+fn open_folder() -> io.Folder { io.Folder.open_or_create("d") }
+
 const budget = Budget { bytes: 1080 }  // Three records to a segment.
 
-fn snapshot_at(start: Position) -> Durable {
+fn snapshot_at(folder: io.Folder, start: Position) -> Durable {
   settings = snapshot.Settings { budget, section_rows: 1 }
   image = Image { start, section_rows: 1, copied_at: [], rows: [] }
-  snapshot.settle("d", snapshot.Saved { settings, image })
+  snapshot.settle(folder, snapshot.Saved { settings, image })
 }
 
-fn reopen() -> ChangeLog { open("d", budget, read("d", budget, 0, 0), snapshot_at(0)) }
+fn reopen(folder: io.Folder) -> ChangeLog {
+  open(folder, budget, read(folder, budget, 0, 0), snapshot_at(folder, 0))
+}
+
 fn increments(count: Size) -> List<Change> { List.filled_by(count, n => Change.increment(0, n)) }
 
-fn log_of(count: Size) -> ChangeLog {
-  io.make_folders("d")
-  var log = reopen()
+fn log_of(folder: io.Folder, count: Size) -> ChangeLog {
+  var log = reopen(folder)
   for change in increments(count) { log.add(change) }
   log.commit()
   log
 }
 
 test "committed changes survive a power failure, across segments" {
-  _ = log_of(7)
+  folder = open_folder()
+  _ = log_of(folder, 7)
   Disk.restart(each(0..10))
-  expect list_segments("d") == [1, 4, 7]
-  expect read("d", budget, 0, 0).changes == increments(7)
+  expect list_segments(open_folder()) == [1, 4, 7]
+  expect read(open_folder(), budget, 0, 0).changes == increments(7)
 }
 
 test "a torn end is dropped, and the log carries on from before it" {
-  _ = log_of(4)
+  folder = open_folder()
+  _ = log_of(folder, 4)
 
   // The write of records 5 and 6 was cut off, and only its second part reached the disk.
   file = io.open_to_write("d/log.000000000004")
   file.write_at(2 * record_bytes, record.encode(:increment(0, 99), 6))
-  expect read("d", budget, 0, 0).torn_bytes == 80
+  expect read(folder, budget, 0, 0).torn_bytes == 80
 
-  var log = reopen()
+  var log = reopen(folder)
   log.add(:increment(0, 4))
   log.commit()
-  expect read("d", budget, 0, 0)
+  expect read(folder, budget, 0, 0)
     == Contents { base: 0, changes: increments(5), torn_bytes: 0, unsettled: none }
 }
 
 test "what a failed sync left in memory is put on the disk before it's built on" {
-  var log = log_of(4)
+  folder = open_folder()
+  var log = log_of(folder, 4)
   log.add(:increment(0, 4))
   Fs.failing_syncs = 1
   expect log.commit() fails io.Error { .. }
 
-  expect reopen().committed == 5
+  expect reopen(folder).committed == 5
   Disk.restart(each(0..10))
-  expect read("d", budget, 0, 0).changes == increments(5)
+  expect read(open_folder(), budget, 0, 0).changes == increments(5)
 }
 
 test "damage to any committed record is reported, even the last" {
-  _ = log_of(5)
+  folder = open_folder()
+  _ = log_of(folder, 5)
   position = each(1..=5)
   path: Path = if position <= 3 { "d/log.000000000001" } else { "d/log.000000000004" }
   io.open_to_write(path).write_at((position - 1) % 3 * record_bytes + 20, [1])
-  expect read("d", budget, 0, 0) fails Damage(e) and e == missing_record(position)
+  expect read(folder, budget, 0, 0) fails Damage(e) and e == missing_record(position)
 }
 
 test "a lost segment is reported, even the last" {
-  _ = log_of(7)
+  folder = open_folder()
+  _ = log_of(folder, 7)
   first = each(1, 4, 7)
-  remove_segment("d", first)
-  expect read("d", budget, 0, 0) fails Damage(e) and e == missing_record(first)
+  remove_segment(folder, first)
+  expect read(folder, budget, 0, 0) fails Damage(e) and e == missing_record(first)
 }
 
 test "a gap in the log is reported even without the mark" {
-  _ = log_of(7)
+  folder = open_folder()
+  _ = log_of(folder, 7)
   io.remove("d/committed")
   first = each(1, 4)
-  remove_segment("d", first)
-  expect read("d", budget, 0, 0) fails Damage(e) and e == missing_record(first)
+  remove_segment(folder, first)
+  expect read(folder, budget, 0, 0) fails Damage(e) and e == missing_record(first)
 }
 
 test "what recovery has committed is marked, so later damage to it isn't taken for a torn end" {
-  _ = log_of(2)
+  folder = open_folder()
+  _ = log_of(folder, 2)
   io.remove("d/committed")
-  _ = reopen()
+  _ = reopen(folder)
   io.open_to_write("d/log.000000000001").resize(record_bytes)
-  expect read("d", budget, 0, 0) fails Damage(e) and e == missing_record(2)
+  expect read(folder, budget, 0, 0) fails Damage(e) and e == missing_record(2)
 }
 
 test "a mark with a damaged byte isn't believed, and one that can't be read is an error" {
-  _ = log_of(2)
+  folder = open_folder()
+  _ = log_of(folder, 2)
   var mark = io.read("d/committed")
   mark[each(0..12)] ^= 1
   io.save("d/committed", mark)
-  expect read("d", budget, 0, 0).changes == increments(2)
+  expect read(folder, budget, 0, 0).changes == increments(2)
 
   Fs.denied = ["d/committed"]
-  expect read("d", budget, 0, 0) fails io.Error { reason: :denied, .. }
+  expect read(folder, budget, 0, 0) fails io.Error { reason: :denied, .. }
 }
 
 test "segments from a table with another budget are reported" {
-  _ = log_of(4)
-  expect read("d", Budget { bytes: 720 }, 0, 0) fails Damage {
+  folder = open_folder()
+  _ = log_of(folder, 4)
+  expect read(folder, Budget { bytes: 720 }, 0, 0) fails Damage {
     what: "log.000000000001 doesn't fit this table's log",
   }
 
-  expect read("d", Budget { bytes: 1440 }, 0, 0) fails Damage {
+  expect read(folder, Budget { bytes: 1440 }, 0, 0) fails Damage {
     what: "log.000000000004 doesn't fit this table's log",
   }
 }
 
 test "a log that's longer than two laps isn't opened" {
-  _ = log_of(24)
+  folder = open_folder()
+  _ = log_of(folder, 24)
   io.save("d/log.000000000025", record.encode(:increment(0, 24), 25))
-  expect reopen() fails Damage { what: "the log is longer than its budget allows" }
+  expect reopen(folder) fails Damage { what: "the log is longer than its budget allows" }
 }
 
 test "a file that's only named like a segment is neither read nor deleted" {
-  var log = log_of(13)
+  folder = open_folder()
+  var log = log_of(folder, 13)
   stray: Path = "d/{each("log.1", "log.0000000000013", "log.000000000001.bak")}"
   io.save(stray, "notes")
-  expect read("d", budget, 0, 0).changes == increments(13)
-  log.trim(snapshot_at(12))
-  expect list_segments("d") == [13] and io.exists(stray)
+  expect read(folder, budget, 0, 0).changes == increments(13)
+  log.trim(snapshot_at(folder, 12))
+  expect list_segments(folder) == [13] and io.exists(stray)
 }
 
 test "without its mark, the log still has to reach what the snapshot has seen" {
-  _ = log_of(2)
+  folder = open_folder()
+  _ = log_of(folder, 2)
   io.save("d/committed", each("", "spoiled mark"))
-  expect read("d", budget, 0, 2).changes == increments(2)
-  expect read("d", budget, 0, 3) fails Damage(e) and e == missing_record(3)
+  expect read(folder, budget, 0, 2).changes == increments(2)
+  expect read(folder, budget, 0, 3) fails Damage(e) and e == missing_record(3)
 }
 
 test "trimming deletes just the segments that the snapshot covers" {
-  var log = log_of(16)
-  log.trim(snapshot_at(12))
-  expect list_segments("d") == [13, 16]
-  expect read("d", budget, 12, 12).changes == increments(16)[12..]
+  folder = open_folder()
+  var log = log_of(folder, 16)
+  log.trim(snapshot_at(folder, 12))
+  expect list_segments(folder) == [13, 16]
+  expect read(folder, budget, 12, 12).changes == increments(16)[12..]
 }

@@ -24,10 +24,24 @@ claim never uses snapshot.Draft.publish except [store.create, store.Store.keep_p
 // A name can come to lead to another folder. So only `lock` looks it up, and every file is reached
 // through the folder that it opened.
 claim never uses files except [
-  io.make_private_folders, lock, io.Folder.create_new, io.Folder.exists, io.Folder.list_names,
-  io.Folder.open, io.Folder.open_to_write, io.Folder.read, io.Folder.remove, io.Folder.rename,
-  io.Folder.stage, io.Folder.sync, io.File.read_exact, io.File.resize, io.File.size, io.File.sync,
-  io.File.write_at, file_details.metadata_of,
+  io.make_private_folders,
+  lock,
+  io.Folder.create_new,
+  io.Folder.exists,
+  io.Folder.list_names,
+  io.Folder.open,
+  io.Folder.open_to_write,
+  io.Folder.read,
+  io.Folder.remove,
+  io.Folder.rename,
+  io.Folder.stage,
+  io.Folder.sync,
+  io.File.read_exact,
+  io.File.resize,
+  io.File.size,
+  io.File.sync,
+  io.File.write_at,
+  file_details.metadata_of,
 ]
 
 // No file is changed until the folder has been locked against every other command.
@@ -37,14 +51,14 @@ claim before store.repair(folder, _) { was_locked_alone(folder) }
 claim never uses files except [
   files.read,
   io.make_private_folders,
-  io.lock,
+  lock,
   store.create,
   store.repair,
   session.serve,
 ]
 
-spec fn was_locked_alone(folder: Path) -> Bool {
-  any lock(locked, shared) returned _ { locked == folder and not shared }
+spec fn was_locked_alone(folder: io.Folder) -> Bool {
+  any lock(_, shared) returned locked { locked.folder == folder and not shared }
 }
 
 const exit_refused = 1
@@ -77,51 +91,62 @@ table CannotStart | message: Str {
   in_use          | "the table is in use by another command"
 }
 
-fn lock(folder: Path, shared: Bool) -> io.Lock {
-  claim if succeeds { io.lock(shared: shared) returned _ }
+// An open folder, which stays locked until this is dropped.
+type Locked { folder: io.Folder, held: io.Lock }
 
-  io.lock("{folder}/", wait: 0s, shared: shared) catch io.Error { reason: :busy, .. } {
+fn lock(path: Path, shared: Bool) -> Locked {
+  claim never uses files except [files.read, io.Folder.open_to_edit, io.Folder.lock]
+  claim if succeeds { io.Folder.lock(result.folder, shared: shared) returned _ }
+
+  folder = if shared { io.Folder.open_to_read(path) } else { io.Folder.open_to_edit(path) }
+  held = folder.lock(wait: 0s, shared: shared) catch io.Error { reason: :busy, .. } {
     fail CannotStart.in_use
   }
+
+  Locked { folder, held }
 }
 
-fn lock_table(folder: Path, shared: Bool = false) -> io.Lock {
-  if not io.exists("{folder}/{snapshot.file_name}") { fail CannotStart.no_table }
-  lock(folder, shared)
+fn lock_table(path: Path, shared: Bool = false) -> Locked {
+  locked = lock(path, shared) catch io.Error { reason: :missing | :not_folder, .. } {
+    fail CannotStart.no_table
+  }
+
+  if not locked.folder.exists(snapshot.file_name) { fail CannotStart.no_table }
+  locked
 }
 
-fn create(folder: Path, options: Create) {
+fn create(path: Path, options: Create) {
   size = settings.SizeBase.binary.parse_size(options.log_budget) else fail CannotStart.bad_budget
   budget = Budget { bytes: BudgetBytes.of(size) else fail CannotStart.bad_budget }
-  io.make_private_folders(folder)
-  _lock = lock(folder, shared: false)
-  store.create(folder, snapshot.Settings { budget, section_rows: options.section_rows })
+  io.make_private_folders(path)
+  locked = lock(path, shared: false)
+  store.create(locked.folder, snapshot.Settings { budget, section_rows: options.section_rows })
 }
 
-fn apply(folder: Path) -> u8 {
-  _lock = lock_table(folder)
-  recovered = recovery.recover(folder)
+fn apply(path: Path) -> u8 {
+  locked = lock_table(path)
+  recovered = recovery.recover(locked.folder)
   summary = report.summary(recovered)
-  var open = store.open(folder, recovered)
+  var open = store.open(locked.folder, recovered)
   io.print_error(summary)
   if session.serve(edit open) { 0 } else { exit_refused }
 }
 
-fn recover(folder: Path, options: Recover) {
-  _lock = lock_table(folder)
-  recovered = recovery.recover(folder)
-  _ = store.repair(folder, recovered)
+fn recover(path: Path, options: Recover) {
+  locked = lock_table(path)
+  recovered = recovery.recover(locked.folder)
+  _ = store.repair(locked.folder, recovered)
   io.with_stdout(add => {
     if options.details { report.details(recovered, add) }
     add("{report.summary(recovered)}\n")
   })
 }
 
-fn dump(folder: Path) {
-  claim never uses files except [files.read, io.lock]
+fn dump(path: Path) {
+  claim never uses files except [files.read, lock]
 
-  _lock = lock_table(folder, shared: true)
-  recovered = recovery.recover(folder)
+  locked = lock_table(path, shared: true)
+  recovered = recovery.recover(locked.folder)
   var line = ""
   io.with_stdout(
     add => for id, row in recovered.live.rows {

@@ -1,4 +1,5 @@
 // Works out the table from a folder's snapshot and log, and verifies it. It changes no file.
+import io
 import ./change_log
 import ./changes { Row, is_table_after }
 import ./damage { Damage }
@@ -14,7 +15,7 @@ pub data Recovery {
   live: Table,
 }
 
-pub fn recover(folder: Path) -> Recovery {
+pub fn recover(folder: io.Folder) -> Recovery {
   claim never uses files except [files.read]
   claim every base: [Row] {
     if succeeds and is_snapshot_of(result.saved.image, base, result.log.changes) {

@@ -45,7 +45,7 @@ pub type Draft {
   pub readonly row_count: Size,
   pub readonly section_rows: SectionRows,
   pub readonly copies: ProofOnly<Copies>,
-  folder: Path,
+  folder: read io.Folder,
   file: io.File,
   checksum: u32 = 0,
   written: Size = 0,
@@ -57,16 +57,16 @@ pub type Draft {
   claim @copies.rows.size == min(@copied * @section_rows, @row_count)
 
 // Any earlier draft is dropped. It can't be resumed, since part of it may never reach the disk.
-pub fn begin(folder: Path, settings: Settings, start: Position, row_count: Size) -> Draft {
+pub fn begin(folder: io.Folder, settings: Settings, start: Position, row_count: Size) -> Draft {
   claim if succeeds { result.start == result.newest == start }
 
-  io.remove("{folder}/{draft_name}", durable: false)
+  folder.remove(draft_name, durable: false)
   var draft = Draft {
     start,
     sections: row_count.ceil_div(settings.section_rows),
     newest: start,
     folder,
-    file: io.create_new("{folder}/{draft_name}", replacing: "{folder}/{file_name}"),
+    file: folder.create_new(draft_name, replacing: file_name),
     row_count,
     section_rows: settings.section_rows,
     copies: proof_only(
@@ -150,11 +150,11 @@ fn Draft.write_part(edit self, take part: List<u8>) {
 // could leave half of a swap in the snapshot, and no record of the other half.
 pub fn Draft.publish(take self, committed: Position) -> Durable {
   proved require @copied == @sections and @newest <= committed
-  claim before io.rename(_, _, is_durable) { is_durable and io.File.sync returned _ }
-  claim if succeeds { io.rename returned _ and result.start == old @start }
+  claim before io.Folder.rename(_, _, _, is_durable) { is_durable and io.File.sync returned _ }
+  claim if succeeds { io.Folder.rename returned _ and result.start == old @start }
 
   @file.sync()
-  io.rename("{@folder}/{draft_name}", "{@folder}/{file_name}")
+  @folder.rename(draft_name, file_name)
   Durable { start: @start }
 }
 
@@ -163,8 +163,8 @@ pub fn Draft.publish(take self, committed: Position) -> Durable {
 // cut down as fast as the next draft grows.
 pub type Outgoing { file: io.File, full_size: Size, size: Size }
 
-pub fn hold_outgoing(folder: Path) -> Outgoing {
-  file = io.open_to_write("{folder}/{file_name}", create: false)
+pub fn hold_outgoing(folder: io.Folder) -> Outgoing {
+  file = folder.open_to_write(file_name, create: false)
   size = file.size()
   Outgoing { file, full_size: size, size }
 }
@@ -180,17 +180,19 @@ pub fn Outgoing.make_room_for(edit self, draft: Draft) {
 
 // Makes sure of a snapshot that an earlier run published, since that run may have been killed
 // before the new name was on the disk.
-pub fn settle(folder: Path, saved: Saved) -> Durable {
-  claim if succeeds { io.sync returned _ and result.start == saved.image.start }
+pub fn settle(folder: io.Folder, saved: Saved) -> Durable {
+  claim if succeeds {
+    io.Folder.sync returned _ and result.start == saved.image.start
+  }
 
-  io.sync(folder)
+  folder.sync()
   Durable { start: saved.image.start }
 }
 
 data Header { settings: Settings, start: Position, row_count: Size }
 
-pub fn read(folder: Path) -> Saved {
-  file = io.open("{folder}/{file_name}")
+pub fn read(folder: io.Folder) -> Saved {
+  file = folder.open(file_name)
   var parts = PartReader { file }
   header = parse_header(parts.next(header_bytes) else [])
     else fail Damage { what: "the snapshot's header is damaged" }

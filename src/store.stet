@@ -10,11 +10,11 @@ import ./subscribers { Refusal, Table, Update, is_change_for }
 pub data NotEmpty {}
 
 // Makes an empty table. The caller holds the folder's lock.
-pub fn create(folder: Path, settings: Settings) {
+pub fn create(folder: io.Folder, settings: Settings) {
   // An earlier try may have left its draft, or a table whose name isn't on the disk yet. Whoever is
   // turned away will take that table to be there, so make sure of it.
-  io.sync(folder)
-  if io.list_names(folder).any(name => name != snapshot.draft_name) { fail NotEmpty {} }
+  folder.sync()
+  if folder.list_names().any(name => name != snapshot.draft_name) { fail NotEmpty {} }
   _ = snapshot.begin(folder, settings, 0, 0).publish(committed: 0)
 }
 
@@ -22,7 +22,7 @@ pub fn create(folder: Path, settings: Settings) {
 pub type Store {
   pub readonly live: Table,
   pub readonly log: ChangeLog,
-  folder: Path,
+  folder: read io.Folder,
   settings: Settings,
   opened_rows: ProofOnly<List<Row>>,
   draft: Draft? = none,
@@ -78,13 +78,17 @@ spec fn Store.even_share(self) -> Int {
 
 // Makes what was recovered durable, and clears away what the last run left. The caller has held the
 // folder's lock since before the recovery.
-pub fn repair(folder: Path, recovered: Recovery) -> ChangeLog {
+pub fn repair(folder: io.Folder, recovered: Recovery) -> ChangeLog {
+  from folder
+
   durable = snapshot.settle(folder, recovered.saved)
   change_log.open(folder, recovered.saved.settings.budget, recovered.log, durable)
 }
 
 // The caller holds the folder's lock for as long as it has the store.
-pub fn open(folder: Path, take recovered: Recovery) -> Store {
+pub fn open(folder: io.Folder, take recovered: Recovery) -> Store {
+  from folder
+
   claim if succeeds {
     result.live.rows == result.opened_rows == old recovered.live.rows
       and result.log.position == old recovered.log.base + old recovered.log.changes.size

@@ -8,10 +8,12 @@ import ./subscribers { Refusal }
 
 with Fs, Disk, FileInfo, FileControl = FakeDisk.new()
 
-fn new_store(budget_bytes: Int, section_rows: Int) -> Store {
-  io.make_folders("d")
-  create("d", Settings { budget: Budget { bytes: budget_bytes }, section_rows })
-  open("d", recover("d"))
+// A power failure closes it, so call this again after one.
+fn open_folder() -> io.Folder { io.Folder.open_or_create("d") }
+
+fn new_store(folder: io.Folder, budget_bytes: Int, section_rows: Int) -> Store {
+  create(folder, Settings { budget: Budget { bytes: budget_bytes }, section_rows })
+  open(folder, recover(folder))
 }
 
 fn log_bytes() -> Int {
@@ -44,28 +46,32 @@ test "after every commit, recovery gives the model's table and the log is within
   steps: List<Step>,
 ) {
   budget_bytes = 360 * segment_records
-  var store = new_store(budget_bytes, section_rows), model = List<(Int, Int)>()
-  for step in List.filled_by(5, n => Step.join(n)) + steps {
-    update: Update = match step {
-      :join(n) => :join(100 + n)
-      :increment(id, amount) => :increment(id, amount)
-      :swap(a, b) => :swap(a, b)
-      :restart => {
-        Disk.restart(Sim.below(10))
-        store = open("d", recover("d"))
-        continue
+  create(open_folder(), Settings { budget: Budget { bytes: budget_bytes }, section_rows })
+  all_steps = List.filled_by(5, n => Step.join(n)) + steps
+  var model = List<(Int, Int)>()
+  for run in all_steps.split_where(step => step is :restart) {
+    folder = open_folder()
+    var store = open(folder, recover(folder))
+    for step in run {
+      update: Update = match step {
+        :join(n) => :join(100 + n)
+        :increment(id, amount) => :increment(id, amount)
+        :swap(a, b) => :swap(a, b)
+        :restart => panic("a run ends at a restart")
       }
+
+      if model_step(edit model, update) {
+        _ = store.update(update)
+      } else {
+        expect store.update(update) fails Refusal(_)
+      }
+
+      store.commit()
+      expect pairs(recover(folder).live.rows) == model
+      expect log_bytes() <= budget_bytes
     }
 
-    if model_step(edit model, update) {
-      _ = store.update(update)
-    } else {
-      expect store.update(update) fails Refusal(_)
-    }
-
-    store.commit()
-    expect pairs(recover("d").live.rows) == model
-    expect log_bytes() <= budget_bytes
+    Disk.restart(Sim.below(10))
   }
 }
 
@@ -75,7 +81,8 @@ fn is_log_within_360_bytes() -> Bool {
 }
 
 test "the log is within its budget at every instant, even as recovery copies from a full one" {
-  var store = new_store(360, 1)
+  folder = open_folder()
+  var store = new_store(folder, 360, 1)
   always(is_log_within_360_bytes, () => {
     for number in 1..=20 {
       _ = store.update(:join(number))
@@ -83,32 +90,34 @@ test "the log is within its budget at every instant, even as recovery copies fro
         // Without the mark, the last segment is in doubt, and recovery copies it.
         expect log_bytes() == min(number, 8) * 40
         io.remove("d/committed")
-        store = open("d", recover("d"))
+        store = open(folder, recover(folder))
       }
     }
   })
 }
 
 test "recovery deletes the segments that a published snapshot left behind" {
-  var store = new_store(360, 4)
+  folder = open_folder()
+  var store = new_store(folder, 360, 4)
   for number in 1..=5 { _ = store.update(:join(number)) }
   first_segment = io.read("d/log.000000000001")
   for _ in 0..3 { _ = store.update(:swap(0, 4)) }
   store.keep_pace()
 
   io.save("d/log.000000000001", first_segment)  // A power failure can bring it back.
-  _ = repair("d", recover("d"))
+  _ = repair(folder, recover(folder))
   expect not io.exists("d/log.000000000001") and log_bytes() == 4 * 40
 }
 
 test "sections are copied between updates, and the log is kept until the last one" {
-  var store = new_store(360, 1)
+  folder = open_folder()
+  var store = new_store(folder, 360, 1)
   for number in 1..=4 { _ = store.update(:join(number)) }
   for _ in 0..4 { _ = store.update(:swap(0, 3)) }
-  expect recover("d").saved.image.start == 0 and log_bytes() == 8 * 40
+  expect recover(folder).saved.image.start == 0 and log_bytes() == 8 * 40
 
   store.keep_pace()
-  image = recover("d").saved.image
+  image = recover(folder).saved.image
   expect image.start == 4 and image.copied_at == [5, 6, 7, 8]
   expect image.rows.map(row => row.number) == [4, 2, 3, 4]
   expect log_bytes() == 4 * 40
@@ -116,18 +125,19 @@ test "sections are copied between updates, and the log is kept until the last on
 
 test "the store frees a replaced snapshot as fast as the next is synced" {
   set_time_limit(120s)
+  folder = open_folder()
 
   // Each of the two sections is just over a megabyte, and so is synced as it's copied.
   section_rows = 1 << 16
   section_bytes = 16 * section_rows + 12
   rows = List.filled_by(2 * section_rows, id => Row { number: id + 1, counter: 0 })
-  settings = new_store(360, section_rows).settings
-  var draft = snapshot.begin("d", settings, 0, rows.size)
+  settings = new_store(folder, 360, section_rows).settings
+  var draft = snapshot.begin(folder, settings, 0, rows.size)
   for _ in 0..2 { draft.copy_next_section(rows, 0) }
   _ = draft.publish(0)
   replaced = io.open("d/snapshot")
 
-  var store = open("d", recover("d")), sizes = List<Int>()
+  var store = open(folder, recover(folder)), sizes = List<Int>()
   for _ in 0..11 {
     _ = store.update(:increment(0, 1))
     store.keep_pace()
@@ -139,44 +149,50 @@ test "the store frees a replaced snapshot as fast as the next is synced" {
 }
 
 test "a snapshot is never published ahead of the log" {
-  var store = new_store(1080, 100)
+  folder = open_folder()
+  var store = new_store(folder, 1080, 100)
   for number in 1..=13 { _ = store.update(:join(number)) }
   store.keep_pace()
   Disk.restart(each(0..10))
-  recovered = recover("d")
+  recovered = recover(open_folder())
   expect recovered.saved.image.copied_at == [13] and recovered.log.end() == 13
 }
 
 test "recovery turns down a snapshot that's ahead of a shortened log, even with no mark" {
-  var store = new_store(360, 1)
+  folder = open_folder()
+  var store = new_store(folder, 360, 1)
   for number in 1..=4 { _ = store.update(:join(number)) }
   for id in 0..4 { _ = store.update(:increment(id, 1)) }
   store.keep_pace()
-  expect recover("d").saved.image.copied_at == [5, 6, 7, 8]
+  expect recover(folder).saved.image.copied_at == [5, 6, 7, 8]
 
   io.remove("d/committed")
   first_lost = each(5..=8)
   for position in first_lost..=8 { io.remove("d/log.{position.zero_pad(12)}") }
-  expect recover("d") fails Damage(e) and e.what == "log record {first_lost} is missing or damaged"
+  expect recover(folder) fails Damage(e)
+    and e.what == "log record {first_lost} is missing or damaged"
 }
 
 test "recovery turns down a number with two owners" {
-  store = new_store(360, 2)
-  var draft = snapshot.begin("d", store.settings, 0, 2)
+  folder = open_folder()
+  store = new_store(folder, 360, 2)
+  var draft = snapshot.begin(folder, store.settings, 0, 2)
   draft.copy_next_section(List.filled(2, Row { number: 44, counter: 0 }), 0)
   _ = draft.publish(0)
-  expect recover("d") fails Damage { what: "subscribers 0 and 1 both own +44" }
+  expect recover(folder) fails Damage { what: "subscribers 0 and 1 both own +44" }
 }
 
 test "recovery turns down a change to a subscriber who isn't there" {
-  var store = new_store(360, 2)
+  folder = open_folder()
+  var store = new_store(folder, 360, 2)
   store.log.add(:increment(0, 1))
-  expect recover("d") fails Damage { what: "log record 1 doesn't fit the snapshot" }
+  expect recover(folder) fails Damage { what: "log record 1 doesn't fit the snapshot" }
 }
 
 test "a table isn't created over another" {
-  store = new_store(360, 2)
-  expect create("d", store.settings) fails NotEmpty {}
+  folder = open_folder()
+  store = new_store(folder, 360, 2)
+  expect create(folder, store.settings) fails NotEmpty {}
 }
 
 // Five joins, and then swaps and increments for three laps of a 720-byte log.
@@ -193,13 +209,14 @@ fn workload() -> List<Update> {
 // Recovers, checks the table against the model, and makes the rest of the updates, three to a
 // commit. `acknowledged` is the position that a client has been told is safe.
 fn run_workload(edit acknowledged: Int) {
-  recovered = recover("d")
+  folder = io.Folder.open_to_edit("d")
+  recovered = recover(folder)
   done = recovered.log.end()
   var model = List<(Int, Int)>()
   for update in workload()[..done] { expect model_step(edit model, update) }
   expect done >= acknowledged and pairs(recovered.live.rows) == model
 
-  var store = open("d", recovered)
+  var store = open(folder, recovered)
   acknowledged = done
   for batch in workload()[done..].chunks(3) {
     for update in batch { _ = store.update(update) }
@@ -215,7 +232,7 @@ const max_steps = 200
 
 test "a fault at any step, and a power failure in the next run, lose and repeat nothing" {
   set_time_limit(120s)
-  _ = new_store(720, 2)
+  create(open_folder(), Settings { budget: Budget { bytes: 720 }, section_rows: 2 })
   step = each(0..=max_steps)
   fault = each(Fault.all)
   var acknowledged = 0
