@@ -1,4 +1,5 @@
 // The real main under kills, power failures, a failing disk and other runs of itself.
+import io
 import server/scenarios {
   CommandResult, check_all_or_nothing, check_concurrent, power_loss, run_command,
 }
@@ -98,6 +99,18 @@ test "whatever fails while a table is created, it's there or can be created agai
     expect send(["join +11"]).stdout == "ready 0\nok 1 subscriber 0\n"
     power_loss()
     expect run_command("dump t") == CommandResult { stdout: "0 +11 0\n" }
+  })
+}
+
+test "an update to a table that was just copied outlasts a power failure" {
+  with_busy_table(() => {
+    // Like cp, this syncs nothing.
+    io.make_folders("copy", durable: false)
+    for name in io.list_names("t") { io.save("copy/{name}", io.read("t/{name}"), durable: false) }
+
+    expect run_command("apply copy", input: "increment 2 16\n").stdout == "ready 9\nok 10\n"
+    power_loss()
+    expect run_command("dump copy") == CommandResult { stdout: "0 +22 9\n1 +33 2\n2 +11 20\n" }
   })
 }
 
