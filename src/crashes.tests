@@ -114,6 +114,26 @@ test "an update to a table that was just copied outlasts a power failure" {
   })
 }
 
+test "whatever part of a table isn't on the disk yet, what recovery reports is durable" {
+  set_time_limit(120s)
+  with_busy_table(() => {
+    _ = send(requests[..each(0..=requests.size)])
+    table_before = run_command("dump t")
+
+    // One file is written again, or the folder is given a new name, with no sync.
+    names = io.list_names("t")
+    unsynced = names.get(each(0..=names.size))
+    io.rename("t", "moved", durable: unsynced is not none)
+    if unsynced is some(name) {
+      io.save("moved/{name}", io.read("moved/{name}"), durable: false)
+    }
+
+    expect run_command("{each("apply", "recover")} moved").exit_code == 0
+    power_loss()
+    expect run_command("dump moved") == table_before
+  })
+}
+
 test "a second command during updates acts as if it ran before or after them" {
   set_time_limit(120s)
   with_busy_table(
