@@ -107,6 +107,9 @@ pub fn open(folder: io.Folder, budget: Budget, contents: Contents, snapshot: Dur
     folder.rename(spare_name, name)
   }
 
+  // A run has synced the rest, unless they're copies.
+  for first in list_segments(folder) { folder.sync(segment_name(first)) }
+
   mark = folder.open_to_write(mark_name)
   end = contents.end()
   write_mark(mark, end)

@@ -95,7 +95,7 @@ table CannotStart | message: Str {
 type Locked { folder: io.Folder, held: io.Lock }
 
 fn lock(path: Path, shared: Bool) -> Locked {
-  claim never uses files except [files.read, io.Folder.open_to_edit, io.Folder.lock]
+  claim never uses files except [files.read, io.Folder.open_to_edit, io.Folder.lock, io.sync_parent]
   claim if succeeds { io.Folder.lock(result.folder, shared: shared) returned _ }
 
   folder = if shared { io.Folder.open_to_read(path) } else { io.Folder.open_to_edit(path) }
@@ -103,6 +103,8 @@ fn lock(path: Path, shared: Bool) -> Locked {
     fail CannotStart.in_use
   }
 
+  // The folder may just have been copied or moved, and no update is safer than its name.
+  if not shared { io.sync_parent(path) }
   Locked { folder, held }
 }
 

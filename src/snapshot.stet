@@ -178,13 +178,15 @@ pub fn Outgoing.make_room_for(edit self, draft: Draft) {
   @size = size
 }
 
-// Makes sure of a snapshot that an earlier run published, since that run may have been killed
-// before the new name was on the disk.
+// Makes sure of the snapshot that was found at startup. The run that published it may have been
+// killed before its name was on the disk, or it may be a copy that was never synced.
 pub fn settle(folder: io.Folder, saved: Saved) -> Durable {
+  claim if succeeds { result.start == saved.image.start }
   claim if succeeds {
-    io.Folder.sync returned _ and result.start == saved.image.start
+    io.Folder.sync(_, file_name) returned _ and io.Folder.sync(_, "") returned _
   }
 
+  folder.sync(file_name)
   folder.sync()
   Durable { start: saved.image.start }
 }
