@@ -194,6 +194,16 @@ test "a damaged table is reported, and left as it is" {
   })
 }
 
+test "damage is still reported after recovery has met a mark that's too long" {
+  with_table(() => {
+    write_file("t/committed", "longer than any mark")
+    _ = run_command("apply t", input: "join +11\n")
+    write_file("t/log.000000000001", "rubbish")
+    expect run_command("recover t")
+      == stopped(3, "the table is damaged: log record 1 is missing or damaged")
+  })
+}
+
 // Worked out from the layouts that the modules describe, and not by this program. A change to both
 // a writer and its reader would pass every other test, and lose the tables that users have.
 const saved_files: List<(Text, Text)> = [
