@@ -98,6 +98,18 @@ test "what recovery has committed is marked, so later damage to it isn't taken f
   expect read(folder, budget, 0, 0) fails Damage(e) and e == missing_record(2)
 }
 
+test "whatever the mark held, once the log is opened, losing a committed record is reported" (
+  rubbish: List<u8>,
+  is_added_to_mark: Bool,
+) {
+  folder = open_folder()
+  _ = log_of(folder, 2)
+  io.save("d/committed", if is_added_to_mark { io.read("d/committed") + rubbish } else { rubbish })
+  _ = reopen(folder)
+  io.open_to_write("d/log.000000000001").resize(record_bytes)
+  expect read(folder, budget, 0, 0) fails Damage(e) and e == missing_record(2)
+}
+
 test "a mark with a damaged byte isn't believed, and one that can't be read is an error" {
   folder = open_folder()
   _ = log_of(folder, 2)
