@@ -113,6 +113,7 @@ pub fn open(folder: io.Folder, budget: Budget, contents: Contents, snapshot: Dur
   mark = folder.open_to_write(mark_name)
   end = contents.end()
   write_mark(mark, end)
+  mark.resize(mark_bytes(end).size)  // A spoiled one may be longer.
   ChangeLog { budget, base: contents.base, committed: end, position: end, folder, mark }
 }
 
