@@ -194,6 +194,15 @@ test "a damaged table is reported, and left as it is" {
   })
 }
 
+test "a table that has lost its snapshot is reported as damaged" {
+  with_table(() => {
+    _ = run_command("apply t", input: "join +11\n")
+    remove_file("t/snapshot")
+    expect run_command(each("apply t", "recover t", "dump t"))
+      == stopped(3, "the table is damaged: the snapshot is missing")
+  })
+}
+
 test "damage is still reported after recovery has met a mark that's too long" {
   with_table(() => {
     write_file("t/committed", "longer than any mark")
