@@ -134,6 +134,44 @@ test "whatever part of a table isn't on the disk yet, what recovery reports is d
   })
 }
 
+type Harm = removed | emptied | cut_short | grown | first_byte_changed | last_byte_changed
+
+fn do_harm(path: Path, harm: Harm) {
+  var bytes = io.read(path)
+  match harm {
+    :removed => return io.remove(path)
+    :emptied => bytes.clear()
+    :cut_short => bytes.truncate(bytes.size - 1)
+    :grown => bytes.push(0)
+    :first_byte_changed => bytes[0] ^= 1
+    :last_byte_changed => bytes[bytes.size - 1] ^= 1
+  }
+
+  io.save(path, bytes)
+}
+
+fn table_files() -> List<(Text, List<u8>)> {
+  io.list_names("t").map(name => (name, io.read("t/{name}")))
+}
+
+test "whatever happens to one file, the table is recovered exactly or reported as damaged" {
+  set_time_limit(120s)
+  with_busy_table(() => {
+    _ = send(requests[..each(0, 4, 7, 10)])
+    table_before = run_command("dump t")
+    names = io.list_names("t")
+    do_harm("t/{names[each(0..names.size)]}", each(Harm.all))
+    harmed = table_files()
+
+    recovered = run_command("recover t")
+    if recovered.exit_code == 0 {
+      expect run_command("dump t") == table_before
+    } else {
+      expect recovered.exit_code == 3 and table_files() == harmed
+    }
+  })
+}
+
 test "a second command during updates acts as if it ran before or after them" {
   set_time_limit(120s)
   with_busy_table(
