@@ -26,6 +26,8 @@ pub data Contents {
 
 pub data Segment { first: Position, bytes: List<u8> }
 
+pub fn has_segments(folder: io.Folder) -> Bool { not list_segments(folder).is_empty() }
+
 // Changes nothing. The log is damaged if it ends before `known_committed`, or before its mark.
 pub fn read(
   folder: io.Folder,

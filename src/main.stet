@@ -113,8 +113,9 @@ fn lock_table(path: Path, shared: Bool = false) -> Locked {
     fail CannotStart.no_table
   }
 
-  if not locked.folder.exists(snapshot.file_name) { fail CannotStart.no_table }
-  locked
+  if locked.folder.exists(snapshot.file_name) { return locked }
+  if change_log.has_segments(locked.folder) { fail Damage { what: "the snapshot is missing" } }
+  fail CannotStart.no_table
 }
 
 fn create(path: Path, options: Create) {
