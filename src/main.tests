@@ -278,6 +278,13 @@ test "when a sync fails, apply stops without answering" {
   })
 }
 
+test "a table can't be created in a file" {
+  with_table(() => {
+    write_file("notes", "mine")
+    expect run_command("create notes") == stopped(2, "that isn't a folder")
+  })
+}
+
 test "a command that can't start says why" {
   with_table(() => {
     expect run_command("create t") == stopped(2, "that folder isn't empty")
