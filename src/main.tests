@@ -285,6 +285,15 @@ test "a table can't be created in a file" {
   })
 }
 
+test "every command exits with 2 for a place that's neither a table nor fit for one" {
+  with_table(() => {
+    write_file("other/notes", "mine")
+    place = each("other", "other/notes", "other/notes/below")
+    expect run_command("{each("create", "apply", "recover", "dump")} {place}").exit_code == 2
+    expect io.list_names("other") == ["notes"] and io.read("other/notes") == "mine".bytes
+  })
+}
+
 test "a command that can't start says why" {
   with_table(() => {
     expect run_command("create t") == stopped(2, "that folder isn't empty")
