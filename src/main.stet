@@ -87,6 +87,7 @@ Create is cli.Cli { log_budget as "--log-budget SIZE" }
 
 table CannotStart | message: Str {
   bad_budget      | "--log-budget must be a size of at least 360 bytes"
+  not_folder      | "that isn't a folder"
   no_table        | "there's no table in that folder"
   in_use          | "the table is in use by another command"
 }
@@ -121,7 +122,10 @@ fn lock_table(path: Path, shared: Bool = false) -> Locked {
 fn create(path: Path, options: Create) {
   size = settings.SizeBase.binary.parse_size(options.log_budget) else fail CannotStart.bad_budget
   budget = Budget { bytes: BudgetBytes.of(size) else fail CannotStart.bad_budget }
-  io.make_private_folders(path)
+  io.make_private_folders(path) catch io.Error { reason: :not_folder, .. } {
+    fail CannotStart.not_folder
+  }
+
   locked = lock(path, shared: false)
   store.create(locked.folder, snapshot.Settings { budget, section_rows: options.section_rows })
 }
