@@ -148,6 +148,19 @@ test "the store frees a replaced snapshot as fast as the next is synced" {
   expect sizes == List.filled(8, 44 + 2 * section_bytes) + [section_bytes, section_bytes, 0]
 }
 
+test "a snapshot that finishes doesn't free four segments at once" {
+  set_time_limit(120s)
+  folder = open_folder()
+  var store = new_store(folder, 9 << 20, 1)
+  _ = store.update(:join(1))
+  for _ in 0..store.log.budget.lap_records() { _ = store.update(:increment(0, 1)) }
+  store.commit()
+
+  free_before = Fs.free_bytes
+  store.keep_pace()
+  expect store.log.base > 0 and Fs.free_bytes - free_before <= 1 << 20
+}
+
 test "a snapshot is never published ahead of the log" {
   folder = open_folder()
   var store = new_store(folder, 1080, 100)
