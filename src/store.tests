@@ -161,6 +161,30 @@ test "a snapshot that finishes doesn't free four segments at once" {
   expect store.log.base > 0 and Fs.free_bytes - free_before <= 1 << 20
 }
 
+// Linux takes time to free a file's space, whether or not the file still has a name.
+test "updates never wait for much of the disk to be freed, and it's all freed in time" {
+  set_time_limit(120s)
+  budget_bytes = 18 << 20
+  subscribers = each(1, 400_000)
+  folder = open_folder()
+  free_at_first = Fs.free_bytes
+  var store = new_store(folder, budget_bytes, 1024)
+  while store.log.position < 4 * store.log.budget.lap_records() + 20_000 {
+    free_before = Fs.free_bytes
+    for _ in 0..2000 {
+      size = store.live.rows.size
+      _ = store.update(if size < subscribers { :join(size + 1) } else { :increment(0, 1) })
+    }
+
+    store.commit()
+    store.keep_pace()
+    expect Fs.free_bytes - free_before <= 3 << 20
+
+    // There's room for the log, the snapshot, the next one and a piece of the one before.
+    expect free_at_first - Fs.free_bytes <= budget_bytes + 2 * 17 * subscribers + (1 << 20)
+  }
+}
+
 test "a snapshot is never published ahead of the log" {
   folder = open_folder()
   var store = new_store(folder, 1080, 100)
