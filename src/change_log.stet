@@ -7,6 +7,7 @@ import crc
 import io
 import ./changes { Change, Position }
 import ./damage { Damage }
+import ./outgoing { Outgoing, hold_outgoing }
 import ./pacing { Budget, record_bytes }
 import ./record
 import ./snapshot { Durable }
@@ -14,6 +15,7 @@ import ./snapshot { Durable }
 const segment_prefix = "log."
 const spare_name = "log.spare"
 const mark_name = "committed"
+const bytes_freed_per_commit = 1 << 20
 
 // What the log has after position `base`.
 pub data Contents {
@@ -81,6 +83,7 @@ pub type ChangeLog {
   mark: io.File,
   segment: io.File? = none,
   pending: List<u8> = [],
+  deleted: List<Outgoing> = [],  // Segments whose space is still to be freed.
 }
   claim @base <= @committed <= @position <= @base + @budget.max_records()
 
@@ -143,6 +146,11 @@ pub fn ChangeLog.commit(edit self) {
   claim if @committed != old @committed { io.File.sync returned _ }
 
   if @committed == @position { return }
+
+  // At least as much is freed as is written, so deleted segments never take the log over its
+  // budget.
+  @free_deleted(max(@pending.size, bytes_freed_per_commit))
+
   earlier = @committed % @budget.segment_records()
   segment = @segment.take() else @folder.open_to_write(segment_name(@committed - earlier + 1))
 
@@ -154,10 +162,25 @@ pub fn ChangeLog.commit(edit self) {
   write_mark(@mark, @committed)
 }
 
-// Deletes the records that the snapshot has made unnecessary.
+fn ChangeLog.free_deleted(edit self, bytes: Size) {
+  var wanted = bytes
+  for edit segment in @deleted {
+    freed = min(wanted, segment.size)
+    segment.cut_to(segment.size - freed)
+    wanted -= freed
+  }
+
+  @deleted.retain(segment => segment.size > 0)
+}
+
+// Deletes the records that the snapshot has made unnecessary. The next commits free their space.
 pub fn ChangeLog.trim(edit self, snapshot: Durable) {
   proved require @base <= snapshot.start <= @committed
   claim if succeeds { @base == snapshot.start }
+
+  for first in list_segments(@folder).filter(first => first <= snapshot.start) {
+    @deleted.push(hold_outgoing(@folder, segment_name(first)))
+  }
 
   remove_covered(@folder, @budget, snapshot)
   @base = snapshot.start

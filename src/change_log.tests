@@ -1,3 +1,4 @@
+import file_details
 import system { FakeDisk }
 import ./replay { Image }
 
@@ -165,4 +166,28 @@ test "trimming deletes just the segments that the snapshot covers" {
   log.trim(snapshot_at(folder, 12))
   expect list_segments(folder) == [13, 16]
   expect read(folder, budget, 12, 12).changes == increments(16)[12..]
+}
+
+test "a deleted segment is freed by the next commit, unless a backup links to it" {
+  folder = open_folder()
+  var log = log_of(folder, 16)
+  file_details.make_hard_link("d/log.000000000001", "backup")
+  unlinked = folder.open("log.000000000004")
+  log.trim(snapshot_at(folder, 12))
+  log.add(:increment(0, 16))
+  log.commit()
+  expect unlinked.size() == 0 and io.read("backup").size == 3 * record_bytes
+}
+
+test "a commit frees as much of the deleted segments as it writes, even if that's a lot" {
+  folder = open_folder()
+  large = Budget { bytes: 36 << 20 }
+  var log = open(folder, large, read(folder, large, 0, 0), snapshot_at(folder, 0))
+  for change in increments(large.lap_records()) { log.add(change) }
+  log.trim(snapshot_at(folder, large.lap_records()))
+
+  free_before = Fs.free_bytes
+  for change in increments(100_000) { log.add(change) }
+  log.commit()
+  expect Fs.free_bytes >= free_before
 }

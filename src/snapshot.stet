@@ -6,11 +6,11 @@
 //   header:  "SUBSNAP1", log budget, rows per section, start position, rows
 //   section: the position at which it was copied, then each row's number and counter
 import crc
-import file_details
 import io
 import ./changes { Count, PhoneNumber, Position, Row }
 import ./damage { Damage }
 import ./history { Copies }
+import ./outgoing { Outgoing }
 import ./pacing { Budget, BudgetBytes }
 import ./replay { Image, SectionRows }
 
@@ -158,24 +158,9 @@ pub fn Draft.publish(take self, committed: Position) -> Durable {
   Durable { start: @start }
 }
 
-// The snapshot that's being replaced. Linux frees a whole file as it loses its last name or handle,
-// which would hold up updates for a time that grows with the table. So this one is kept open, and
-// cut down as fast as the next draft grows.
-pub type Outgoing { file: io.File, full_size: Size, size: Size }
-
-pub fn hold_outgoing(folder: io.Folder) -> Outgoing {
-  file = folder.open_to_write(file_name, create: false)
-  size = file.size()
-  Outgoing { file, full_size: size, size }
-}
-
-pub fn Outgoing.make_room_for(edit self, draft: Draft) {
-  size = max(@full_size - draft.synced, 0)
-  if size >= @size { return }
-
-  // If it still has a name, such as a backup's hard link, it isn't ours to cut.
-  if file_details.metadata_of(@file).links == 0 { @file.resize(size) }
-  @size = size
+// Cuts down the snapshot that the last one replaced, as fast as this draft grows.
+pub fn Draft.take_room_from(self, edit replaced: Outgoing) {
+  replaced.cut_to(max(replaced.full_size - @synced, 0))
 }
 
 // Makes sure of the snapshot that was found at startup. The run that published it may have been

@@ -1,6 +1,7 @@
 import file_details
 import system { FakeDisk }
 import ./changes { max_count }
+import ./outgoing { hold_outgoing }
 
 with Fs, Disk, FileInfo, FileControl = FakeDisk.new()
 
@@ -89,13 +90,13 @@ test "a replaced snapshot is cut down as the next grows, unless a backup links t
   original = saved_bytes(folder)
   is_linked = each(false, true)
   if is_linked { file_details.make_hard_link("d/snapshot", "backup") }
-  var outgoing = hold_outgoing(folder)
+  reader = folder.open(file_name)
+  var replaced = hold_outgoing(folder, file_name)
   save(folder, 8)
 
   var draft = begin(folder, settings, 12, 3)
   draft.synced = 100
-  outgoing.make_room_for(draft)
-  expect outgoing.file.read_all()
-    == if is_linked { original[..] } else { original[..original.size - 100] }
+  draft.take_room_from(edit replaced)
+  expect reader.read_all() == if is_linked { original[..] } else { original[..original.size - 100] }
   expect read(folder).image.start == 8
 }

@@ -3,8 +3,9 @@ import io
 import ./change_log { ChangeLog }
 import ./changes { Change, Row, is_possible, is_table_after, never_shrinks }
 import ./history { Run, copy_is_true }
+import ./outgoing { Outgoing, hold_outgoing }
 import ./recovery { Recovery }
-import ./snapshot { Draft, Outgoing, Settings }
+import ./snapshot { Draft, Settings }
 import ./subscribers { Refusal, Table, Update, is_change_for }
 
 pub data NotEmpty {}
@@ -156,7 +157,7 @@ pub fn Store.keep_pace(edit self) {
   }
 
   // The snapshot that's replaced is kept open, or it would all be freed at once.
-  claim before Draft.publish(_, _) { snapshot.hold_outgoing returned _ }
+  claim before Draft.publish(_, _) { hold_outgoing(_, snapshot.file_name) returned _ }
   claim if succeeds and @log.base != old @log.base { @outgoing is not none }
 
   budget = @log.budget
@@ -192,14 +193,14 @@ pub fn Store.keep_pace(edit self) {
     draft.copy_next_section(@live.rows, @log.position)
   }
 
-  if edit @outgoing is some(outgoing) { outgoing.make_room_for(draft) }
+  if edit @outgoing is some(outgoing) { draft.take_room_from(edit outgoing) }
   if draft.copied < draft.sections {
     @draft = draft
     return
   }
 
   @log.commit()
-  outgoing = snapshot.hold_outgoing(@folder)
+  outgoing = hold_outgoing(@folder, snapshot.file_name)
   @log.trim(draft.publish(@log.committed))
   @outgoing = outgoing
 }
