@@ -44,6 +44,16 @@ claim never uses files except [
   file_details.metadata_of,
 ]
 
+// What's repaired is what was read under that lock. Otherwise another command's updates could come
+// in between, and be written over.
+claim before recovery.recover(folder) {
+  any lock(_, _) returned locked { locked.folder == folder }
+}
+
+claim before store.repair(folder, recovered) {
+  any recovery.recover(read_from) returned found { read_from == folder and found == recovered }
+}
+
 // No file is changed until the folder has been locked against every other command.
 claim before store.create(folder, _) { was_locked_alone(folder) }
 claim before store.repair(folder, _) { was_locked_alone(folder) }
