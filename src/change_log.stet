@@ -101,7 +101,7 @@ pub fn open(folder: io.Folder, budget: Budget, contents: Contents, snapshot: Dur
     fail Damage { what: "the log is longer than its budget allows" }
   }
 
-  folder.remove(spare_name, durable: false)
+  remove_spare(folder)
   remove_covered(folder, budget, snapshot)
 
   // A sync wouldn't do here. After one has failed, Linux still reads back the bytes that it lost,
@@ -199,6 +199,8 @@ fn remove_covered(folder: io.Folder, budget: Budget, snapshot: Durable) {
 fn remove_segment(folder: io.Folder, first: Position) {
   folder.remove(segment_name(first), durable: false)
 }
+
+fn remove_spare(folder: io.Folder) { folder.remove(spare_name, durable: false) }
 
 fn segment_name(first: Position) -> Text { "{segment_prefix}{first.zero_pad(12)}" }
 

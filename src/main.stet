@@ -18,6 +18,15 @@ import ./store
 // Segments are removed only by the function that checks them against a durable snapshot.
 claim never uses change_log.remove_segment except [change_log.remove_covered]
 
+claim never uses io.Folder.remove except [
+  change_log.remove_segment,
+  change_log.remove_spare,
+  snapshot.begin,
+]
+
+// The only snapshot that's taken to be durable without being published is the one found at startup.
+claim never uses snapshot.settle except [store.repair]
+
 // Every snapshot but a new table's empty one comes from the function that proves it true.
 claim never uses snapshot.Draft.publish except [store.create, store.Store.keep_pace]
 

@@ -14,6 +14,10 @@ pub fn hold_outgoing(folder: io.Folder, name: Str) -> Outgoing {
 }
 
 pub fn Outgoing.cut_to(edit self, size: Size) {
+  claim before io.File.resize(_, _) {
+    any file_details.metadata_of<io.File> returned found { found.links == 0 }
+  }
+
   if size >= @size { return }
 
   // If it still has a name, such as a backup's hard link, it isn't ours to cut.

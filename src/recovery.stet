@@ -17,6 +17,10 @@ pub data Recovery {
 
 pub fn recover(folder: io.Folder) -> Recovery {
   claim never uses files except [files.read]
+  claim if succeeds {
+    any snapshot.read returned saved { saved == result.saved }
+  }
+
   claim every base: [Row] {
     if succeeds and is_snapshot_of(result.saved.image, base, result.log.changes) {
       is_table_after(result.live.rows, base, result.log.changes)

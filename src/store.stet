@@ -82,6 +82,8 @@ spec fn Store.even_share(self) -> Int {
 pub fn repair(folder: io.Folder, recovered: Recovery) -> ChangeLog {
   from folder
 
+  claim before snapshot.settle(_, saved) { saved == recovered.saved }
+
   durable = snapshot.settle(folder, recovered.saved)
   change_log.open(folder, recovered.saved.settings.budget, recovered.log, durable)
 }
