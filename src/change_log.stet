@@ -143,7 +143,13 @@ pub fn ChangeLog.add(edit self, change: Change) {
 // Makes every change that has been added durable, with one write and one sync.
 pub fn ChangeLog.commit(edit self) {
   claim if succeeds { @committed == @position }
-  claim if @committed != old @committed { io.File.sync returned _ }
+  claim if @committed != old @committed { io.File.sync returned _ and write_mark called }
+
+  // The mark moves only when the new records have been written, and that file synced afterward.
+  claim before write_mark(_, _) {
+    (any io.File.write_at(_, _, bytes) returned _ { bytes == old @pending })
+      and after io.File.write_at(written, _, _) returned _ { io.File.sync(written) returned _ }
+  }
 
   if @committed == @position { return }
 
