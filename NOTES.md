@@ -10,6 +10,10 @@ SPEC.md is a brief, so these were decided here. The owner may want them otherwis
   between one update and the next, and updates slow down. None is refused.
 - **What if recovery finds damage, or a number with two owners?** It says so, changes nothing and
   serves nothing. It doesn't guess.
+- **Should a refusal take a position?** It takes none. So a client that sends ahead, and loses a
+  refusal in a power failure or a broken connection, miscounts what was made and can send an
+  increment twice. README.md says how to avoid that. Logging refusals, or stopping at the first,
+  would rule it out, but changes the protocol.
 - **How long may an update wait?** No limit is set, beyond rule 7. A join that makes the index of
   numbers grow waits longer in a larger table, and the deletion of old segments takes longer with a
   larger budget. Either can reach a tenth of a second, and README.md has the figures.

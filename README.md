@@ -65,6 +65,11 @@ time. Some updates may then have been committed but not answered. If the last po
 told in a whole line is P, and the next run is ready at Q, the first Q − P of your unanswered updates
 were made. Send the rest again.
 
+That count is right only if no refusal was lost on its way to you, since a refusal takes no position.
+After a kill, read `apply`'s output to its end. But a power failure or a broken connection can lose
+replies that `apply` had written, even to a file. If you must resume after those, wait for the reply
+to any update that may be refused before you send the next.
+
 ## How it works
 - Requests that arrive together share one write and one `fsync`. The log has 40 bytes for each update.
 - The budget is cut into nine segments. A snapshot begins after every four, and is spread evenly
