@@ -6,6 +6,7 @@ import settings
 import system
 import ./change_log
 import ./damage { Damage }
+import ./outgoing
 import ./pacing { Budget, BudgetBytes }
 import ./protocol
 import ./recovery
@@ -23,6 +24,9 @@ claim never uses io.Folder.remove except [
   change_log.remove_spare,
   snapshot.begin,
 ]
+
+// Nor is one cut short, but for a deleted one. Opening the log cuts just its mark.
+claim never uses io.File.resize except [outgoing.Outgoing.cut_to, change_log.open]
 
 // The only snapshot that's taken to be durable without being published is the one found at startup.
 claim never uses snapshot.settle except [store.repair]
