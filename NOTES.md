@@ -15,8 +15,14 @@ SPEC.md is a brief, so these were decided here. The owner may want them otherwis
   increment twice. README.md says how to avoid that. Logging refusals, or stopping at the first,
   would rule it out, but changes the protocol.
 - **How long may an update wait?** No limit is set, beyond rule 7. A join that makes the index of
-  numbers grow waits longer in a larger table, and the deletion of old segments takes longer with a
-  larger budget. Either can reach a tenth of a second, and README.md has the figures.
+  numbers grow waits longer in a larger table, and can reach a tenth of a second. README.md has the
+  figures. An index in many parts would spread that out.
+- **Should the file `committed` be synced?** It isn't, which saves a second sync in each commit.
+  Damage to the end of the log is reported only as far as the position in that file. A power failure
+  can leave it behind or spoil it. Damage past it is then taken for a torn end, and dropped with
+  all that follows, even answered updates. That takes both faults at once.
+- **How long may a line be?** No limit is set. A line is held whole, and one of 100 MB can take
+  860 MB of memory before it's refused.
 
 ## Rules that must always hold
 1. An update that was answered `ok` is never lost, whether the program is killed or the power fails.
@@ -37,12 +43,19 @@ SPEC.md is a brief, so these were decided here. The owner may want them otherwis
 - Every line gets one reply, in order. A blank line is refused, and so is a last line with no line
   ending, since it may have been cut short.
 - One command has a table at a time, though several dumps may share it. The others exit at once.
-  To copy a table's folder, hold a shared `flock` on it, or the copy may be damaged.
+  To copy a table's folder, hold a shared `flock` on it, or the copy may be damaged. Hard links
+  won't do for a copy, since the last segment and `committed` are written in place.
+- A command keeps to the folder that it locked, even if that's moved and another takes its name. The
+  folder may be reached by a symbolic link, but the files in it can't be links.
+- `apply` and `recover` begin by syncing the table's files, and its name as it was given, so a table
+  that was just copied or moved is safe to use.
+- A folder with log segments and no snapshot is a damaged table.
+- Deleted segments give their space back over the next commits, at least as fast as the log grows,
+  or else when `apply` ends.
 - `create` makes a missing folder private to its user, and refuses one that isn't empty.
-- If a write or a sync fails, as on a full disk, `apply` stops. The next run recovers as after a crash.
+- If a write or a sync fails, as on a full disk, `apply` stops. The next run recovers as after a
+  crash.
 - A snapshot moves only as updates come. One that's unfinished when `apply` ends is begun again by
   the next, which catches up with the pace before it prints `ready`.
 - After a crash and before the next `apply` or `recover`, `dump` may show unanswered updates that a
   power failure could still undo.
-- Damage to the end of the log is reported as far as the position in the file `committed`. A power
-  failure can leave that behind, and damage past it is taken for a torn end and dropped.

@@ -65,32 +65,33 @@ time. Some updates may then have been committed but not answered. If the last po
 told in a whole line is P, and the next run is ready at Q, the first Q − P of your unanswered updates
 were made. Send the rest again.
 
-That count is right only if no refusal was lost on its way to you, since a refusal takes no position.
-After a kill, read `apply`'s output to its end. But a power failure or a broken connection can lose
-replies that `apply` had written, even to a file. If you must resume after those, wait for the reply
-to any update that may be refused before you send the next.
+That count is right only if no refusal was lost on its way to you, since a refusal takes no
+position. After a kill, read `apply`'s output to its end. But a power failure or a broken connection
+can lose replies that `apply` had written, even to a file. If you must resume after those, wait for
+the reply to any update that may be refused before you send the next.
 
 ## How it works
-- Requests that arrive together share one write and one `fsync`. The log has 40 bytes for each update.
+- Requests that arrive together share one write and one `fsync`. The log has 40 bytes for each
+  update.
 - The budget is cut into nine segments. A snapshot begins after every four, and is spread evenly
   over the next four. The ninth is room for recovery to copy a segment that a crash left in doubt.
 - The snapshot grows in `snapshot.partial`. When it's whole and the log has been committed as far
   as its newest section, it's synced and renamed, and only then are the segments before it deleted.
+- Deleted segments and the replaced snapshot are kept open, and freed about a megabyte at a time.
 - A swap's record has the number that each side ends up with, so either half can be applied alone.
 
 On a 4-core virtual machine with a fast disk, ten million subscribers took 700 MB of memory and
 about a second to recover. `slow/waits.py ./subtable` measures how long a batch of 500 updates waits
 for its replies. On that machine:
 
-| Updates | Budget | Typical | Worst | When the worst came |
-|-|-|-|-|-|
-| Increments and swaps among ten million | 64M | 0.5 ms | 13 ms | As a snapshot finished |
-| The same | 1G | 0.4 ms | 100 ms | As a snapshot finished |
-| Joins, up to ten million | 64M | 0.2 ms | 150 ms | At 8.4 million subscribers |
+| Updates | Budget | Typical | Worst |
+|-|-|-|-|
+| Increments and swaps among ten million | 64M | 0.5 ms | 7 ms |
+| The same | 1G | 0.4 ms | 6 ms |
+| Joins, up to ten million | 64M | 0.2 ms | 160 ms |
 
-So two pauses aren't spread out. A finished snapshot has four segments deleted at once, which takes
-longer with a larger budget. And the index of numbers is rebuilt whenever the table reaches a power
-of two, which took about 25 ms at 2.1 million subscribers, 60 ms at 4.2 and 105 to 150 ms at 8.4.
+One pause isn't spread out. The index of numbers is rebuilt whenever the table reaches a power of
+two, which took 25 to 40 ms at 2.1 million subscribers, 50 to 75 ms at 4.2 and 105 to 160 ms at 8.4.
 
 ## What's proved, and what's tested
 The proofs are about values in memory and the order of calls. They stop at the files: none says
@@ -110,28 +111,31 @@ what's on the disk after a crash.
 - A log record decodes to the change that was encoded, and a section's bytes to its position and
   rows. Where they go in the files, and the snapshot's header and checksums, are only tested.
 - No number has two owners, in the live table or a recovered one.
-- Replies are written only after a commit, and a commit of new records syncs.
+- Replies are written only after a commit, and a commit writes the bytes that are waiting and then
+  syncs that file. That those are the new records, and that each `ok` has one, is only tested.
 - A snapshot is published only when all its sections have been copied, it has been synced and it
   isn't ahead of the committed log. Recovery never accepts one that's ahead of the log it has read.
 - A segment is deleted only if it ends at or before the start of a snapshot that was just published,
-  or was read whole at startup and its folder synced. Finding segments by their names is only
-  tested.
+  or was read at startup and synced along with its folder. Finding segments by their names, and the
+  copy that recovery puts in place of a torn one, are only tested.
 - The records that the log keeps, and a spare segment, fit in the budget, and pacing always leaves
   room for the next update. The files' sizes are only tested.
 - `apply` catches up with the snapshot's pace before it's ready. After that, an update waits for at
   most its even share of sections, rounded up, where a snapshot is shared among about one update for
   every 90 bytes of the budget. This counts sections, and says nothing of time.
-- The snapshot that's replaced is kept open, so that it isn't freed at once. Cutting it down as the
-  next one grows is only tested.
+- The snapshot that's replaced is kept open, so that it isn't freed at once. Neither it nor a
+  deleted segment is cut down while it has another name. How fast they're freed is only tested.
 - No command changes a table's files before it has taken an exclusive lock, and `dump` changes none.
-  That the lock is kept to the end, and keeps other commands out, is only tested.
+  The table is read only once it's locked, and every file is reached through an open folder, never
+  by the folder's name. That the lock is kept to the end, and keeps other commands out, is only
+  tested.
 
-**Also only tested:** that nothing acknowledged is lost or repeated after a crash; telling a torn
-end from damage; that the files' layout doesn't change; permissions; parsing; the wording of
-replies; and the report. The tests compare with a plain model, simulate kills, power failures and a
-failing disk at each file operation, run two commands at once, kill the built program at random, and
-run a million subscribers through it. No test limits how long an update waits: those times were
-measured by hand.
+**Also only tested:** that nothing acknowledged is lost or repeated after a crash, even in a table
+that was just copied; telling a torn end from damage; that the files' layout doesn't change;
+permissions; parsing; the wording of replies; and the report. The tests compare with a plain model,
+simulate kills, power failures and a failing disk at each file operation, damage each file, run two
+commands at once, kill the built program at random, and run a million subscribers through it. No
+test limits how long an update waits: those times were measured by hand.
 
 **Checked at each recovery:** every checksum, that the log has no gap and reaches both the last
 position known to be committed and the snapshot's newest section, and that each number has one
