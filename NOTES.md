@@ -1,26 +1,10 @@
 # Notes
 
 ## Open questions
-SPEC.md is a brief, so these were decided here. The owner may want them otherwise.
-- **Which updates are there?** Increments and swaps, as SPEC.md says, and joins, so that a table
-  can be filled. Nobody leaves, and a subscriber has one counter.
-- **What does the log's budget count?** The bytes in the log's files, at every instant. Snapshots
-  aren't counted. The budget is chosen when the table is created, and can't be changed later.
-- **What if the budget is tiny beside the table?** The budget wins: more sections are copied
-  between one update and the next, and updates slow down. None is refused.
-- **What if recovery finds damage, or a number with two owners?** It says so, changes nothing and
-  serves nothing. It doesn't guess.
 - **Should a refusal take a position?** It takes none. So a client that sends ahead, and loses a
   refusal in a power failure or a broken connection, miscounts what was made and can send an
   increment twice. README.md says how to avoid that. Logging refusals, or stopping at the first,
   would rule it out, but changes the protocol.
-- **How long may an update wait?** No limit is set, beyond rule 7. A join that makes the index of
-  numbers grow waits longer in a larger table, and can reach a tenth of a second. README.md has the
-  figures. An index in many parts would spread that out.
-- **Should the file `committed` be synced?** It isn't, which saves a second sync in each commit.
-  Damage to the end of the log is reported only as far as the position in that file. A power failure
-  can leave it behind or spoil it. Damage past it is then taken for a torn end, and dropped with
-  all that follows, even answered updates. That takes both faults at once.
 - **How long may a line be?** No limit is set. A line is held whole, and one of 100 MB can take
   860 MB of memory before it's refused.
 
@@ -35,6 +19,13 @@ SPEC.md is a brief, so these were decided here. The owner may want them otherwis
 7. Updates don't wait for a whole save: the snapshot is spread evenly between them.
 
 ## Other rules
+- The updates are increments, swaps and joins. Nobody leaves, and a subscriber has one counter.
+- The log's budget counts the bytes in the log's files, at every instant, and not snapshots. It's
+  chosen when the table is created, and can't be changed later.
+- If the budget is tiny beside the table, the budget wins: more sections are copied between one
+  update and the next, and updates slow down. None is refused.
+- If recovery finds damage, or a number with two owners, it says so, changes nothing and serves
+  nothing. It doesn't guess.
 - Ids count from 0 in the order of joining. A counter starts at 0, and stays with its subscriber in
   a swap.
 - A number is `+` and 1 to 15 digits, of which the first isn't 0. An amount is 0 or more.

@@ -90,8 +90,14 @@ for its replies. On that machine:
 | The same | 1G | 0.4 ms | 6 ms |
 | Joins, up to ten million | 64M | 0.2 ms | 160 ms |
 
-One pause isn't spread out. The index of numbers is rebuilt whenever the table reaches a power of
-two, which took 25 to 40 ms at 2.1 million subscribers, 50 to 75 ms at 4.2 and 105 to 160 ms at 8.4.
+## Limits
+- **One pause isn't spread out.** The index of numbers doubles whenever the table reaches a power of
+  two, and updates wait for that. It took 25 to 40 ms at 2.1 million subscribers, 50 to 75 ms at 4.2
+  and 105 to 160 ms at 8.4. No limit is set on how long an update may wait.
+- **The file `committed` isn't synced,** which saves a second sync in each commit. Damage to the end
+  of the log is reported only as far as the position in that file, and a power failure can leave it
+  behind or spoil it. Damage past it is then taken for a torn end, and dropped with all that
+  follows, even positions that were answered. That takes both faults at once.
 
 ## What's proved, and what's tested
 The proofs are about values in memory and the order of calls. They stop at the files: none says
