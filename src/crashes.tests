@@ -87,6 +87,16 @@ test "the same holds if recovery is interrupted too" {
   })
 }
 
+test "a client that has lost a refusal doesn't repeat an increment" {
+  scenarios.run(main.main, autostart: false, () => {
+    _ = run_command("create t")
+    lines: List<Text> = ["join +1", "join +1", "increment 0 5"]
+    _ = send(lines)
+    _ = send(lines[recovered_position()..])
+    expect run_command("dump t") == CommandResult { stdout: "0 +1 5\n" }
+  })
+}
+
 test "whatever fails, a swap is made whole or not at all" {
   with_busy_table(() => check_all_or_nothing("apply t", input: "swap 0 2\n", reads: ["dump t"]))
 }
