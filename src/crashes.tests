@@ -31,6 +31,7 @@ const requests: List<Text> = [
   "swap 2 1",
   "join +44",
   "increment 3 64",
+  "",  // So is this.
   "swap 3 0",
   "increment 0 128",
   "swap 1 3",
@@ -60,13 +61,13 @@ fn recovered_position() -> Int {
 fn resume_after(interrupted: CommandResult) {
   whole_lines = interrupted.stdout.lines()[..interrupted.stdout.count("\n")]
   answered = whole_lines.count(line => not line.starts_with("ready"))
-  acknowledged = 9 + whole_lines.count(line => line.starts_with("ok"))
   position = recovered_position()
-  expect position >= acknowledged
+  expect position >= 9 + answered
 
-  _ = send(requests[answered + position - acknowledged..])
+  _ = send(requests[position - 9..])
   power_loss()
   expect run_command("dump t") == CommandResult { stdout: final_table }
+  expect recovered_position() == 9 + requests.size
 }
 
 test "whatever fails during updates, a client that resumes has each made exactly once" {
@@ -167,7 +168,7 @@ fn table_files() -> List<(Text, List<u8>)> {
 test "whatever happens to one file, the table is recovered exactly or reported as damaged" {
   set_time_limit(120s)
   with_busy_table(() => {
-    _ = send(requests[..each(0, 4, 7, 10)])
+    _ = send(requests[..each(0, 3, 4, 7, 10, 11)])
     table_before = run_command("dump t")
     names = io.list_names("t")
     do_harm("t/{names[each(0..names.size)]}", each(Harm.all))

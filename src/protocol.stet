@@ -12,6 +12,12 @@ pub table BadLine | message: Str {
   unfinished      | "the input ended in the middle of this line"
 }
 
+// Whether the line takes the next position, be it made or refused. It depends on the line alone, so
+// a client can tell without the reply.
+pub spec fn takes_position(line: [u8]) -> Bool {
+  line.ends_with("\n") and line.words().list() is not ["get", ..]
+}
+
 // `line` still has its ending. Without one it may have been cut short by its writer's death, and
 // `increment 7 1000` mustn't be taken for `increment 7 10`.
 pub fn parse(line: [u8]) -> Request {

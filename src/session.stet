@@ -44,6 +44,11 @@ fn answer(edit open: Store, line: [u8], edit replies: Text) -> Text? {
   proved require open.is_near_pace()
   claim if succeeds { open.is_near_pace() }
 
+  // So the position tells a client just which of its lines have been dealt with.
+  claim if succeeds {
+    open.log.position == old open.log.position + if protocol.takes_position(line) { 1 } else { 0 }
+  }
+
   request = protocol.parse(line) catch BadLine(bad) { return bad.message }
   match request {
     :update(update) => {
