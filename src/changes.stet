@@ -19,10 +19,12 @@ pub data Row { number: PhoneNumber, counter: Count }
 // that is: the other side's section may have been copied later, when it no longer had the number.
 pub data Half { id: Id, number: PhoneNumber }
 
+// A refusal changes no subscriber. It's logged so that it keeps its position.
 pub type Change =
   | join(id: Id, number: PhoneNumber)
   | increment(id: Id, amount: Count)
   | swap(first: Half, second: Half)
+  | refusal
 
 // The rest of this file defines the table that `changes` produce, one after another, from `base`.
 // The live table and recovery are both proved against it, and neither calls it.
@@ -73,6 +75,7 @@ pub spec fn can_follow(base: [Row], changes: [Change], next: Change) -> Bool {
     :join(id, _) => id == size
     :increment(id, amount) => id < size and counter_after(base, changes, id) + amount <= max_count
     :swap(first, second) => first.id < size and second.id < size
+    :refusal => true
   }
 }
 

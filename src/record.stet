@@ -8,6 +8,7 @@ import ./pacing { record_bytes }
 const join_kind: u32 = 1
 const increment_kind: u32 = 2
 const swap_kind: u32 = 3
+const refusal_kind: u32 = 4
 const checksum_at = 36
 
 pub type Record = [u8; record_bytes]
@@ -19,6 +20,7 @@ pub fn encode(change: Change, position: Position) -> Record {
     :join(id, number) => with_fields(join_kind, id, number, 0, 0)
     :increment(id, amount) => with_fields(increment_kind, id, amount, 0, 0)
     :swap(first, second) => with_fields(swap_kind, first.id, first.number, second.id, second.number)
+    :refusal => with_fields(refusal_kind, 0, 0, 0, 0)
   }
 
   record.store_le32(checksum_at, checksum(record[..checksum_at], position))
@@ -44,6 +46,7 @@ pub fn decode(record: [u8], position: Position) -> Change? {
   kind = record.load_le32(0)
   if kind == join_kind { return :join(id, try PhoneNumber.of(value)) }
   if kind == increment_kind { return :increment(id, try Count.of(value)) }
+  if kind == refusal_kind { return :refusal }
   if kind != swap_kind { return none }
   :swap(
     Half { id, number: try PhoneNumber.of(value) },

@@ -3,6 +3,8 @@ import codec
 test "the layout on disk stays as it is" {
   expect codec.hex(encode(:increment(2, 0x105), 7))
     == "02000000020000000000000005010000000000000000000000000000000000000000000092b4df7d"
+  expect codec.hex(encode(:refusal, 7))
+    == "040000000000000000000000000000000000000000000000000000000000000000000000e0594283"
 }
 
 test "a damaged bit is noticed" (change: Change, position: Position, at: u8, bit: u8) {

@@ -16,7 +16,7 @@ pub data Image {
   rows: List<Row>,
 } where rows.size <= copied_at.size * section_rows
 
-// What the replay did with a change.
+// What the replay did with a change. A refusal leaves it nothing to do, and so is already there.
 pub type Outcome = applied | already_there | first_half_applied | second_half_applied
 
 pub data Replayed { rows: List<Row>, outcomes: List<Outcome> }
@@ -110,6 +110,7 @@ fn apply_missing(
       if lacks_second { rows[second.id].number = second.number }
       swap_outcome(lacks_first, lacks_second)
     }
+    :refusal => :already_there
   }
 }
 

@@ -65,7 +65,7 @@ test "wherever the copies fall, replay gives the live table" (
     }
 
     if update is some(wanted) {
-      if live.refusal(wanted) is none { log.push(live.apply(wanted)) }
+      log.push(if live.refusal(wanted) is none { live.apply(wanted) } else { :refusal })
     } else if rows.size < total {
       rows.extend(live.rows[rows.size..min(rows.size + section_rows, total)])
       copied_at.push(4 + log.size)

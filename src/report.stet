@@ -1,17 +1,18 @@
 // What recovery tells the operator about its replay.
-import ./changes { Change }
+import ./changes { Change, Position }
 import ./recovery { Recovery }
 import ./replay { Image, Outcome }
 
 data Tally { applied: Int = 0, half_applied: Int = 0, already_there: Int = 0 }
 
 pub fn summary(recovered: Recovery) -> Text {
-  var joins = Tally {}, increments = Tally {}, swaps = Tally {}
+  var joins = Tally {}, increments = Tally {}, swaps = Tally {}, refusals = Tally {}
   for at, change in recovered.log.changes {
     edit tally = match change {
       :join(_, _) => joins
       :increment(_, _) => increments
       :swap(_, _) => swaps
+      :refusal => refusals
     }
 
     match recovered.outcomes[at] {
@@ -24,12 +25,14 @@ pub fn summary(recovered: Recovery) -> Text {
   log = recovered.log
   records = log.changes.size.with_noun("record", "records")
   torn = log.torn_bytes.with_noun("torn byte", "torn bytes")
+  refused = refusals.already_there
+  refusals_line = if refused > 0 { "\nrefusals: {refused.with_commas()}" } else { "" }
   """
     snapshot: {describe_image(recovered.saved.image)}
     log: {records} after position {log.base}, {torn} dropped
     joins: {joins.describe(has_halves: false)}
     increments: {increments.describe(has_halves: false)}
-    swaps: {swaps.describe(has_halves: true)}
+    swaps: {swaps.describe(has_halves: true)}{refusals_line}
     verified: {subscribers(recovered.live.rows.size)}, and each number has one owner
     recovered to position {log.end()}
     """
@@ -59,17 +62,19 @@ pub fn details<E>(recovered: Recovery, add: fn([u8]) fails E) {
 
   for at, change in recovered.log.changes {
     position = recovered.log.base + at + 1
-    outcome = describe_outcome(change, recovered.outcomes[at])
-    add("record {position} ({describe_change(change)}): {outcome}\n")
+    add("{describe_record(position, change, recovered.outcomes[at])}\n")
   }
 }
 
-fn describe_change(change: Change) -> Text {
-  match change {
+fn describe_record(position: Position, change: Change, outcome: Outcome) -> Text {
+  request = match change {
     :join(_, number) => "join +{number}"
     :increment(id, amount) => "increment {id} {amount}"
     :swap(first, second) => "swap {first.id} {second.id}"
+    :refusal => return "record {position}: refused"
   }
+
+  "record {position} ({request}): {describe_outcome(change, outcome)}"
 }
 
 fn describe_outcome(change: Change, outcome: Outcome) -> Text {

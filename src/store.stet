@@ -132,6 +132,23 @@ pub fn Store.update(edit self, update: Update) -> Change {
   change
 }
 
+// Gives the next position to a refusal, which is logged and paced as an update is.
+pub fn Store.log_refusal(edit self) {
+  proved require @is_near_pace()
+  claim if succeeds { @is_near_pace() }
+  claim if succeeds {
+    Draft.copy_next_section.calls.size <= (old self).even_share()
+  }
+
+  claim @live.rows == old @live.rows
+  claim if succeeds {
+    @log.added == old @log.added + [Change.refusal] and @log.position == old @log.position + 1
+  }
+
+  @keep_pace()
+  @log.add(:refusal)
+}
+
 pub fn Store.commit(edit self) {
   claim if succeeds { @log.committed == @log.position == old @log.position }
 

@@ -48,7 +48,7 @@ test "after every commit, recovery gives the model's table and the log is within
   budget_bytes = 360 * segment_records
   create(open_folder(), Settings { budget: Budget { bytes: budget_bytes }, section_rows })
   all_steps = List.filled_by(5, n => Step.join(n)) + steps
-  var model = List<(Int, Int)>()
+  var model = List<(Int, Int)>(), position = 0
   for run in all_steps.split_where(step => step is :restart) {
     folder = open_folder()
     var store = open(folder, recover(folder))
@@ -64,10 +64,13 @@ test "after every commit, recovery gives the model's table and the log is within
         _ = store.update(update)
       } else {
         expect store.update(update) fails Refusal(_)
+        store.log_refusal()
       }
 
       store.commit()
-      expect pairs(recover(folder).live.rows) == model
+      position += 1
+      recovered = recover(folder)
+      expect pairs(recovered.live.rows) == model and recovered.log.end() == position
       expect log_bytes() <= budget_bytes
     }
 
@@ -94,6 +97,22 @@ test "the log is within its budget at every instant, even as recovery copies fro
       }
     }
   })
+}
+
+test "refusals alone keep the snapshot moving and the log within its budget, even with nobody there" {
+  folder = open_folder()
+  var store = new_store(folder, 360, 1)
+  subscribers = each(0, 3)
+  for number in 1..=subscribers { _ = store.update(:join(number)) }
+  always(is_log_within_360_bytes, () => {
+    for position in subscribers + 1..=30 {
+      store.log_refusal()
+      expect recover(folder).log.end() == position
+      if position % 7 == 0 { store = open(folder, recover(folder)) }
+    }
+  })
+
+  expect recover(folder).live.rows.size == subscribers
 }
 
 test "recovery deletes the segments that a published snapshot left behind" {

@@ -1,0 +1,33 @@
+import io
+import system { FakeDisk }
+import ./pacing { Budget }
+import ./snapshot { Settings }
+import ./store
+
+with Fs, Disk, FileInfo, FileControl = FakeDisk.new()
+
+test "refusals are counted with commas, and listed in their places" {
+  folder = io.Folder.open_or_create("d")
+  store.create(folder, Settings { budget: Budget { bytes: 1 << 20 }, section_rows: 1 })
+  var open = store.open(folder, recovery.recover(folder))
+  open.log_refusal()
+  _ = open.update(:join(11))
+  for _ in 0..1000 { open.log_refusal() }
+  open.commit()
+
+  recovered = recovery.recover(folder)
+  expect summary(recovered) == """
+    snapshot: empty
+    log: 1,002 records after position 0, 0 torn bytes dropped
+    joins: 1 applied, 0 already there
+    increments: 0 applied, 0 already there
+    swaps: 0 applied, 0 completed, 0 already there
+    refusals: 1,001
+    verified: 1 subscriber, and each number has one owner
+    recovered to position 1002
+    """
+
+  var listed = List<u8>()
+  details(recovered, line => listed.extend(line))
+  expect listed.starts_with("record 1: refused\nrecord 2 (join +11): applied\nrecord 3: refused\n")
+}
