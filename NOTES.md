@@ -1,22 +1,21 @@
 # Notes
 
 ## Open questions
-- **Should a refusal take a position?** It takes none. So a client that sends ahead, and loses a
-  refusal in a power failure or a broken connection, miscounts what was made and can send an
-  increment twice. README.md says how to avoid that. Logging refusals, or stopping at the first,
-  would rule it out, but changes the protocol.
 - **How long may a line be?** No limit is set. A line is held whole, and one of 100 MB can take
   860 MB of memory before it's refused.
 
 ## Rules that must always hold
-1. An update that was answered `ok` is never lost, whether the program is killed or the power fails.
+1. A position that a client has been told, in `ready`, `ok` or `refused`, is never lost or given out
+   again, whether the program is killed or the power fails.
 2. Recovery gives exactly the table that the committed updates produce in order. Nobody is counted
    twice for one increment.
 3. A swap is never left half done.
 4. Each phone number has one owner.
 5. Log records are deleted only after a complete, durable snapshot makes them unnecessary.
-6. The log never outgrows its budget.
+6. The log never outgrows its budget, even if every line is refused.
 7. Updates don't wait for a whole save: the snapshot is spread evenly between them.
+8. A client that resumes by position has each of its lines dealt with exactly once, whichever
+   replies were lost and whichever lines were refused.
 
 ## Other rules
 - The updates are increments, swaps and joins. Nobody leaves, and a subscriber has one counter.
@@ -33,6 +32,9 @@
   there, swaps a subscriber with themselves, or would take a counter past 2^63 − 1.
 - Every line gets one reply, in order. A blank line is refused, and so is a last line with no line
   ending, since it may have been cut short.
+- Words are parted by spaces, tabs, carriage returns and form feeds, which may also begin a line.
+- A refusal that takes a position counts as an update in these notes, but changes no subscriber.
+  The log keeps neither its line nor its reason.
 - One command has a table at a time, though several dumps may share it. The others exit at once.
   To copy a table's folder, hold a shared `flock` on it, or the copy may be damaged. Hard links
   won't do for a copy, since the last segment and `committed` are written in place.

@@ -50,29 +50,29 @@ In that snapshot both subscribers have +4411, since the swap fell between the tw
 | `recover FOLDER` | Recovers, makes the result durable and reports the replay. `--details` adds each section and record |
 | `dump FOLDER` | Prints each subscriber's id, number and counter. It changes no file |
 
-| Request | Reply, or else `refused: REASON` |
-|-|-|
-| `join +NUMBER` | `ok POSITION subscriber ID` |
-| `increment ID AMOUNT` | `ok POSITION` |
-| `swap ID ID` | `ok POSITION` |
-| `get ID` | `ID +NUMBER COUNTER` |
+| Request | Reply | If it's refused |
+|-|-|-|
+| `join +NUMBER` | `ok POSITION subscriber ID` | `refused POSITION: REASON` |
+| `increment ID AMOUNT` | `ok POSITION` | `refused POSITION: REASON` |
+| `swap ID ID` | `ok POSITION` | `refused POSITION: REASON` |
+| `get ID` | `ID +NUMBER COUNTER` | `refused: REASON` |
+
+Every whole line takes the next position, even a blank or malformed one, unless its first word is
+`get`. A last line with no ending takes none, and is answered `refused: REASON`. If the log has
+refusals, the report counts them in a line `refusals: N`, and `--details` lists each.
 
 The exit code is 1 if a request was refused, 2 for a wrong command line, a folder that doesn't suit
 the command or a table that's in use, 3 for a damaged table, and 4 if reading or writing failed.
 
-**After a crash.** `ok` means that the update is on the disk, and it's safe to kill `apply` at any
-time. Some updates may then have been committed but not answered. If the last position that you were
-told in a whole line is P, and the next run is ready at Q, the first Q − P of your unanswered updates
-were made. Send the rest again.
-
-That count is right only if no refusal was lost on its way to you, since a refusal takes no
-position. After a kill, read `apply`'s output to its end. But a power failure or a broken connection
-can lose replies that `apply` had written, even to a file. If you must resume after those, wait for
-the reply to any update that may be refused before you send the next.
+## Resuming after a crash
+A position that you've been told is on the disk, and it's safe to kill `apply` at any time. Some
+lines may then have been dealt with but not answered. If you began sending at position P, and the
+next run is ready at Q, the first Q − P of your lines that take a position have been dealt with.
+Send what follows them. You needn't have seen any reply.
 
 ## How it works
 - Requests that arrive together share one write and one `fsync`. The log has 40 bytes for each
-  update.
+  position, be it an update or a refusal.
 - The budget is cut into nine segments. A snapshot begins after every four, and is spread evenly
   over the next four. The ninth is room for recovery to copy a segment that a crash left in doubt.
 - The snapshot grows in `snapshot.partial`. When it's whole and the log has been committed as far

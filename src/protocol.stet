@@ -14,8 +14,8 @@ pub table BadLine | message: Str {
 
 // Whether the line takes the next position, be it made or refused. It depends on the line alone, so
 // a client can tell without the reply.
-pub spec fn takes_position(line: [u8]) -> Bool {
-  line.ends_with("\n") and line.words().list() is not ["get", ..]
+pub fn takes_position(line: [u8]) -> Bool {
+  line.ends_with("\n") and line.words().first() is not some("get")
 }
 
 // `line` still has its ending. Without one it may have been cut short by its writer's death, and

@@ -13,8 +13,8 @@ pub fn serve(edit open: Store) -> Bool {
 
   open.keep_pace()
   var replies = "ready {open.log.position}\n", input = List<u8>(), has_refused = false
+  commit_and_reply(edit open, edit replies)
   loop {
-    commit_and_reply(edit open, edit replies)
     chunk = io.read_stdin_chunk()
     whole_lines = if chunk is some(bytes) {
       input.extend(bytes)
@@ -24,28 +24,48 @@ pub fn serve(edit open: Store) -> Bool {
     }
 
     for line in input[..whole_lines].split_inclusive('\n') {
-      if answer(edit open, line, edit replies) is some(reason) {
-        has_refused = true
-        replies.add("refused: {reason}\n")
-
-        // After a crash, a client counts positions to see which of its unanswered updates were
-        // made. That only works if it has heard of each refusal before any later update is logged.
-        commit_and_reply(edit open, edit replies)
-      }
+      if not answer(edit open, line, edit replies) { has_refused = true }
     }
 
+    commit_and_reply(edit open, edit replies)
     input.remove_range(0, whole_lines)
     if chunk is none { return not has_refused }
   }
 }
 
-// Adds the reply to a request, or else returns why it's refused.
-fn answer(edit open: Store, line: [u8], edit replies: Text) -> Text? {
+// Adds the reply to a line, and returns whether it was accepted.
+fn answer(edit open: Store, line: [u8], edit replies: Text) -> Bool {
   proved require open.is_near_pace()
   claim if succeeds { open.is_near_pace() }
 
   // So the position tells a client just which of its lines have been dealt with.
   claim if succeeds {
+    open.log.position == old open.log.position + if protocol.takes_position(line) { 1 } else { 0 }
+  }
+
+  // A refused line changes no subscriber.
+  claim if succeeds and not result { open.live.rows == old open.live.rows }
+
+  reason = carry_out(edit open, line, edit replies) else return true
+  if protocol.takes_position(line) {
+    open.log_refusal()
+    replies.add("refused {open.log.position}: {reason}\n")
+  } else {
+    replies.add("refused: {reason}\n")
+  }
+
+  false
+}
+
+// Adds the reply to a request, or else returns why it's refused.
+fn carry_out(edit open: Store, line: [u8], edit replies: Text) -> Text? {
+  proved require open.is_near_pace()
+  claim if succeeds { open.is_near_pace() }
+  claim if succeeds and result is not none {
+    open.log.position == old open.log.position and open.live.rows == old open.live.rows
+  }
+
+  claim if succeeds and result is none {
     open.log.position == old open.log.position + if protocol.takes_position(line) { 1 } else { 0 }
   }
 
@@ -67,7 +87,7 @@ fn answer(edit open: Store, line: [u8], edit replies: Text) -> Text? {
 fn commit_and_reply(edit open: Store, edit replies: Text) {
   proved require open.is_near_pace()
   claim before io.write_stdout(_) { Store.commit returned _ }
-  claim Store.update never called
+  claim Store.update never called and Store.log_refusal never called
 
   // The copying that's due is done now, while the client reads its replies.
   claim if succeeds { open.is_on_pace_for(open.log.position) }

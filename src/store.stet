@@ -120,6 +120,10 @@ pub fn Store.update(edit self, update: Update) -> Change {
     Draft.copy_next_section.calls.size <= (old self).even_share()
   }
 
+  claim if fails Refusal {
+    @live.rows == old @live.rows and @log.position == old @log.position
+  }
+
   claim if succeeds { is_change_for(result, update, old @live.rows) }
   claim if succeeds { is_table_after(@live.rows, old @live.rows, [result]) }
   claim if succeeds {

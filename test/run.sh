@@ -27,7 +27,7 @@ expect_exit 0 "$PROGRAM" dump t
 printf '0 +22 5\n1 +11 0\n' | diff - out
 
 expect_exit 1 "$PROGRAM" apply t < requests
-expect_text out 'refused: that number already has an owner'
+expect_text out 'refused 5: that number already has an owner'
 
 expect_exit 2 "$PROGRAM" dump missing
 expect_text err 'no table'
