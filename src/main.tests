@@ -91,6 +91,23 @@ test "a run's refusals outlast it, and recovery reports them" {
   })
 }
 
+test "a line of more than 1,024 bytes is refused whatever it holds, and the next is served" {
+  with_table(() => {
+    _ = run_command("apply t", input: "join +1\n")
+    lines = ["increment 0 2".pad_end(1023), "increment 0 4".pad_end(1024), "get 0".pad_end(1024)]
+    ran = run_command("apply t", input: lines.join("\n") + "\nget 0\n" + "a ".repeat(100_000))
+    expect ran.exit_code == 1
+    expect ran.stdout.lines() == [
+      "ready 1",
+      "ok 2",
+      "refused 3: the line is too long",
+      "refused 4: the line is too long",
+      "0 +1 2",
+      "refused: the input ended in the middle of this line",
+    ]
+  })
+}
+
 test "refusals carry a snapshot to its end, and the next run goes on from the last of them" {
   scenarios.run(main, autostart: false, () => {
     _ = run_command("create s --log-budget 360 --section-rows 1")
