@@ -21,6 +21,8 @@ pub fn takes_position(line: [u8]) -> Bool {
 // `line` still has its ending. Without one it may have been cut short by its writer's death, and
 // `increment 7 1000` mustn't be taken for `increment 7 10`.
 pub fn parse(line: [u8]) -> Request {
+  claim if succeeds { line.size <= 1024 }
+
   if not line.ends_with("\n") { fail BadLine.unfinished }
   match line.words().list() {
     ["join", number] => :update(:join(parse_number(number) else fail BadLine.bad_number))

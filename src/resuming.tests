@@ -1,5 +1,6 @@
 // The real main against a plain model of its replies, and a client that resumes by position.
-import server/scenarios { CommandResult, power_loss, run_command }
+import tasks
+import server/scenarios { CommandResult, power_loss, run_command, start_command }
 import ./main
 
 with scenarios
@@ -17,18 +18,24 @@ type Line =
   | indented_get
   | get_nobody
   | bare_get
+  | longest_get
+  | overlong_get
+  | overlong_increment
 
-table text_of(line: Line) -> Str {
-  :join         => "join +1\n"
-  :increment    => "increment 0 5\r\n"
-  :self_swap    => "swap 0 0\n"
-  :bad_amount   => "increment 0 get\n"
-  :blank        => "\n"
-  :almost_get   => "gets 0\n"
-  :get          => "get 0\n"
-  :indented_get => " \tget\t0\n"
-  :get_nobody   => "get 7\n"
-  :bare_get     => "get\r\n"
+table text_of(line: Line) -> Text {
+  :join               => "join +1\n"
+  :increment          => "increment 0 5\r\n"
+  :self_swap          => "swap 0 0\n"
+  :bad_amount         => "increment 0 get\n"
+  :blank              => "\n"
+  :almost_get         => "gets 0\n"
+  :get                => "get 0\n"
+  :indented_get       => " \tget\t0\n"
+  :get_nobody         => "get 7\n"
+  :bare_get           => "get\r\n"
+  :longest_get        => "get 0\r\n".pad_start(1024)
+  :overlong_get       => "get 0\r\n".pad_start(1025)
+  :overlong_increment => "increment 0 5".pad_end(3000) + "\n"
 }
 
 // A table that has subscriber 0 once there's a counter.
@@ -49,9 +56,10 @@ fn Model.reply(edit self, line: Line) -> Text {
     :increment | :self_swap => @refuse("no such subscriber")
     :bad_amount => @refuse("an amount is a whole number from 0 to 9223372036854775807")
     :blank | :almost_get => @refuse(expected_request)
-    :get | :indented_get if @counter is some(counter) => "0 +1 {counter}"
-    :get | :indented_get | :get_nobody => "refused: no such subscriber"
+    :get | :indented_get | :longest_get if @counter is some(counter) => "0 +1 {counter}"
+    :get | :indented_get | :longest_get | :get_nobody => "refused: no such subscriber"
     :bare_get => "refused: {expected_request}"
+    :overlong_get | :overlong_increment => @refuse("the line is too long")
   }
 }
 
@@ -62,7 +70,7 @@ fn Model.next_position(edit self) -> Int {
   @position
 }
 
-fn file_of(lines: [Line]) -> Text { lines.map(line => "{text_of(line)}").join("") }
+fn file_of(lines: [Line]) -> Text { lines.map(text_of).join("") }
 
 fn ready_position() -> Int {
   run_command("apply t").stdout.words().last()?.to_int() else panic("apply wasn't ready")
@@ -104,5 +112,33 @@ test "wherever a file is cut off, resuming it by position deals with each line e
     expect ready_position() == model.position
     expect run_command("dump t")
       == CommandResult { stdout: if model.counter is some(total) { "0 +1 {total}\n" } else { "" } }
+  })
+}
+
+type PieceSize = Int where 1 <= it <= 1500
+
+test "the replies are the same wherever the reads happen to end" (
+  lines: List<Line>,
+  sizes: List<PieceSize>,
+) {
+  var model = Model {}, expected = "ready 0\n"
+  for line in lines { expected.add("{model.reply(line)}\n") }
+
+  scenarios.run(main.main, autostart: false, () => {
+    _ = run_command("create t")
+    running = start_command("apply t")
+    file = file_of(lines)
+    var sent = 0
+    for size in sizes {
+      piece = file[sent..].first_bytes(size)
+      running.type_text(piece)
+      sent += piece.size
+      _ = tasks.sleep(1s)  // So that each piece is read by itself.
+    }
+
+    running.type_text(file[sent..])
+    running.close_input()
+    expect running.wait_for_exit(1m) is not none
+    expect running.stdout() == expected
   })
 }

@@ -15,6 +15,9 @@ pub fn serve(edit open: Store) -> Bool {
   var replies = "ready {open.log.position}\n", input = List<u8>(), has_refused = false
   commit_and_reply(edit open, edit replies)
   loop {
+    // However long a line is, no more than this is kept of it from one read to the next.
+    invariant input.size <= 1024
+
     chunk = io.read_stdin_chunk()
     whole_lines = if chunk is some(bytes) {
       input.extend(bytes)
