@@ -1,8 +1,7 @@
 # Notes
 
 ## Open questions
-- **How long may a line be?** No limit is set. A line is held whole, and one of 100 MB can take
-  860 MB of memory before it's refused.
+None.
 
 ## Rules that must always hold
 1. A position that a client has been told, in `ready`, `ok` or `refused`, is never lost or given out
@@ -16,6 +15,7 @@
 7. Updates don't wait for a whole save: the snapshot is spread evenly between them.
 8. A client that resumes by position has each of its lines dealt with exactly once, whichever
    replies were lost and whichever lines were refused.
+9. Memory doesn't grow with the length of a line.
 
 ## Other rules
 - The updates are increments, swaps and joins. Nobody leaves, and a subscriber has one counter.
@@ -32,6 +32,7 @@
   there, swaps a subscriber with themselves, or would take a counter past 2^63 − 1.
 - Every line gets one reply, in order. A blank line is refused, and so is a last line with no line
   ending, since it may have been cut short.
+- A line that's too long is answered only once its ending arrives.
 - Words are parted by spaces, tabs, carriage returns and form feeds, which may also begin a line.
 - A refusal that takes a position counts as an update in these notes, but changes no subscriber.
   The log keeps neither its line nor its reason.

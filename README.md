@@ -58,8 +58,10 @@ In that snapshot both subscribers have +4411, since the swap fell between the tw
 | `get ID` | `ID +NUMBER COUNTER` | `refused: REASON` |
 
 Every whole line takes the next position, even a blank or malformed one, unless its first word is
-`get`. A last line with no ending takes none, and is answered `refused: REASON`. If the log has
-refusals, the report counts them in a line `refusals: N`, and `--details` lists each.
+`get`. A line of more than 1,024 bytes, counting its ending, takes one whatever it holds, and is
+answered `refused POSITION: the line is too long`. A last line with no ending takes none, however
+long it is, and is answered `refused: REASON`. If the log has refusals, the report counts them in a
+line `refusals: N`, and `--details` lists each.
 
 The exit code is 1 if a request was refused, 2 for a wrong command line, a folder that doesn't suit
 the command or a table that's in use, 3 for a damaged table, and 4 if reading or writing failed.

@@ -2,6 +2,8 @@
 import ./changes { Change, Count, Id, PhoneNumber, Position, Row }
 import ./subscribers { Update }
 
+pub const max_line_bytes = 1024  // That counts its ending.
+
 pub type Request = update(Update) | get(Id)
 
 pub table BadLine | message: Str {
@@ -9,21 +11,24 @@ pub table BadLine | message: Str {
   bad_number      | "a number is + and 1 to 15 digits, of which the first isn't 0"
   bad_id          | "no such subscriber"
   bad_amount      | "an amount is a whole number from 0 to 9223372036854775807"
+  too_long        | "the line is too long"
   unfinished      | "the input ended in the middle of this line"
 }
 
 // Whether the line takes the next position, be it made or refused. It depends on the line alone, so
 // a client can tell without the reply.
 pub fn takes_position(line: [u8]) -> Bool {
-  line.ends_with("\n") and line.words().first() is not some("get")
+  line.ends_with("\n") and (line.size > max_line_bytes or line.words().first() is not some("get"))
 }
 
 // `line` still has its ending. Without one it may have been cut short by its writer's death, and
 // `increment 7 1000` mustn't be taken for `increment 7 10`.
 pub fn parse(line: [u8]) -> Request {
   claim if succeeds { line.size <= 1024 }
+  claim (fails BadLine.too_long) == (line.ends_with("\n") and line.size > 1024)
 
   if not line.ends_with("\n") { fail BadLine.unfinished }
+  if line.size > max_line_bytes { fail BadLine.too_long }
   match line.words().list() {
     ["join", number] => :update(:join(parse_number(number) else fail BadLine.bad_number))
     ["increment", id, amount] => :update(:increment(parse_id(id), parse_amount(amount)))

@@ -32,6 +32,9 @@ pub fn serve(edit open: Store) -> Bool {
 
     commit_and_reply(edit open, edit replies)
     input.remove_range(0, whole_lines)
+
+    // What's left is a line with no ending yet. If this cuts it, its ending will make it too long.
+    input.truncate(protocol.max_line_bytes)
     if chunk is none { return not has_refused }
   }
 }

@@ -29,6 +29,11 @@ printf '0 +22 5\n1 +11 0\n' | diff - out
 expect_exit 1 "$PROGRAM" apply t < requests
 expect_text out 'refused 5: that number already has an owner'
 
+# A line of 100 MB.
+{ yes a | head -n 50000000 | tr '\n' ' '; printf '\nget 1\n'; } > requests
+expect_exit 1 "$PROGRAM" apply t < requests
+printf 'ready 8\nrefused 9: the line is too long\n1 +22 0\n' | diff - out
+
 expect_exit 2 "$PROGRAM" dump missing
 expect_text err 'no table'
 
