@@ -70,7 +70,24 @@ the command or a table that's in use, 3 for a damaged table, and 4 if reading or
 A position that you've been told is on the disk, and it's safe to kill `apply` at any time. Some
 lines may then have been dealt with but not answered. If you began sending at position P, and the
 next run is ready at Q, the first Q − P of your lines that take a position have been dealt with.
-Send what follows them. You needn't have seen any reply.
+Send what follows them. You needn't have seen any reply, but nobody else may have sent lines since P.
+
+This script does that for a file, as in `sh resume.sh demo requests 8`. P is what `ready` said when
+the file was first begun, however many crashes there have been since.
+
+```sh
+set -e
+folder=$1 file=$2 begun_at=$3
+ready=$(./subtable apply "$folder" < /dev/null)
+skip=$(LC_ALL=C awk -v left=$((${ready#ready } - begun_at)) '
+  left == 0 { exit }
+  { skip++ }
+  length($0) + 1 > 1024 || !/^[ \t\r\f]*get([ \t\r\f]|$)/ { left-- }
+  END { print skip + 0 }' < "$file")
+tail -n +$((skip + 1)) < "$file" | ./subtable apply "$folder"
+```
+
+A `get` among the skipped lines isn't asked again, and a refusal's reason can't be had again.
 
 ## How it works
 - Requests that arrive together share one write and one `fsync`. The log has 40 bytes for each

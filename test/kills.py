@@ -21,16 +21,25 @@ def run(*arguments):
 
 
 def random_update(rng):
+    """About one in ten names a subscriber who isn't there, and is refused."""
     first, second = rng.sample(range(SUBSCRIBERS), 2)
+    if rng.random() < 0.1:
+        first = SUBSCRIBERS
     return ("swap", first, second) if rng.random() < 0.5 else ("increment", first, second)
 
 
 def apply_to_model(model, update):
     kind, first, second = update
+    if first == SUBSCRIBERS:
+        return
     if kind == "swap":
         model[first][0], model[second][0] = model[second][0], model[first][0]
     else:
         model[first][1] += second
+
+
+def reply_to(update, position):
+    return f"refused {position}: no such subscriber" if update[1] == SUBSCRIBERS else f"ok {position}"
 
 
 def feed(pipe, updates):
@@ -57,7 +66,7 @@ def apply_until_killed(updates, position, rng):
 
     ready, *answers = replies.decode().split("\n")[:-1]
     assert ready == f"ready {position}", ready
-    assert answers == [f"ok {position + 1 + n}" for n in range(len(answers))]
+    assert answers == [reply_to(updates[n], position + 1 + n) for n in range(len(answers))]
     return position + len(answers)
 
 

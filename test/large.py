@@ -1,5 +1,5 @@
 #!/usr/bin/env python3
-"""Runs a million subscribers and two million updates through the built program.
+"""Runs a million subscribers and two million updates through the built program, then refusals.
 
 The log goes round its 16 MiB budget several times. Pass another number of subscribers to time that.
 """
@@ -14,11 +14,19 @@ BUDGET = 16 << 20
 SUBSCRIBERS = int(sys.argv[1]) if len(sys.argv) > 1 else 1_000_000
 
 
-def timed(*arguments, stdin=None):
+def timed(*arguments, stdin=None, exit_code=0):
     began = time.monotonic()
-    ran = subprocess.run([PROGRAM, *arguments], stdin=stdin, check=True, capture_output=True)
+    ran = subprocess.run([PROGRAM, *arguments], stdin=stdin, capture_output=True)
+    assert ran.returncode == exit_code, ran.stderr
     print(f"{arguments[0]} took {time.monotonic() - began:.2f} s")
     return ran.stdout.decode()
+
+
+def check_table(position, rows):
+    log_bytes = sum(file.stat().st_size for file in os.scandir("t") if file.name[:4] == "log.")
+    assert log_bytes <= BUDGET, log_bytes
+    assert timed("recover", "t").endswith(f"recovered to position {position}\n")
+    assert timed("dump", "t") == rows
 
 
 def main():
@@ -38,11 +46,15 @@ def main():
     with open("requests") as requests:
         assert timed("apply", "t", stdin=requests).endswith(f"\nok {3 * SUBSCRIBERS}\n")
 
-    log_bytes = sum(file.stat().st_size for file in os.scandir("t") if file.name[:4] == "log.")
-    assert log_bytes <= BUDGET, log_bytes
-    assert timed("recover", "t").endswith(f"recovered to position {3 * SUBSCRIBERS}\n")
     expected = "".join(f"{n} +{numbers[n]} {counters[n]}\n" for n in range(SUBSCRIBERS))
-    assert timed("dump", "t") == expected
+    check_table(3 * SUBSCRIBERS, expected)
+
+    with open("requests", "w") as requests:
+        requests.writelines(f"join +{number}\n\n" for number in numbers)
+    with open("requests") as requests:
+        replies = timed("apply", "t", stdin=requests, exit_code=1)
+    assert replies.count("\nrefused ") == 2 * SUBSCRIBERS
+    check_table(5 * SUBSCRIBERS, expected)
 
 
 main()

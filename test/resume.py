@@ -1,0 +1,62 @@
+#!/usr/bin/env python3
+"""Runs README.md's script for resuming, after a run that stopped at each line of an awkward file."""
+import os
+import pathlib
+import subprocess
+
+README = (pathlib.Path(__file__).resolve().parent.parent / "README.md").read_text()
+SCRIPT = README.split("```sh\n")[1].split("```")[0]
+
+EARLIER = b"join +1\njoin +1\n"
+LINES = [
+    b"get 0\n",
+    b"increment 0 1\n",
+    b"join +1\n",
+    b"\n",
+    b"get\r\n",
+    b" \t\r\fget\f0\n",
+    b"increment 0 2\r\n",
+    b"gets 0\n",
+    b"\vget 0\n",
+    b"get\v0\n",
+    b"get\0 0\n",
+    b"\0\xff\n",
+    b"get 0".ljust(1023) + b"\n",
+    b"get 0".ljust(1024) + b"\n",
+    b"get " + "é".encode() * 510 + b"\n",
+    b"increment 0 4\n",
+    b"get 0\n",
+    b"increment 0 8",
+]
+
+
+def subtable(*arguments, requests=b""):
+    return subprocess.run(["./subtable", *arguments], input=requests, capture_output=True).stdout
+
+
+def begin(folder, lines):
+    """Makes a table at position 2, and returns its replies to the lines."""
+    subtable("create", folder)
+    subtable("apply", folder, requests=EARLIER)
+    return subtable("apply", folder, requests=b"".join(lines)).splitlines()[1:]
+
+
+def main():
+    os.symlink(os.environ["PROGRAM"], "subtable")
+    pathlib.Path("resume.sh").write_text(SCRIPT)
+    pathlib.Path("requests").write_bytes(b"".join(LINES))
+    replies = begin("whole", LINES)
+    recovered = subtable("recover", "whole", "--details")
+
+    for sent in range(len(LINES) + 1):
+        folder = f"t{sent}"
+        begin(folder, LINES[:sent])
+        resumed = subprocess.run(["sh", "resume.sh", folder, "requests", "2"], capture_output=True)
+        answers = resumed.stdout.splitlines()[1:]
+        assert len(answers) >= len(LINES) - sent, (sent, resumed)
+        assert answers == replies[-len(answers):], (sent, answers)
+        assert subtable("recover", folder, "--details") == recovered, sent
+        assert subtable("dump", folder) == b"0 +1 7\n", sent
+
+
+main()
