@@ -1,4 +1,5 @@
 // The real main under kills, power failures, a failing disk and other runs of itself.
+import file_details
 import io
 import server/scenarios {
   CommandResult, check_all_or_nothing, check_concurrent, power_loss, run_command,
@@ -113,15 +114,29 @@ test "whatever fails while a table is created, it's there or can be created agai
   })
 }
 
+// Like cp, this syncs nothing.
+fn copy_table(to: Path) {
+  io.make_folders(to, durable: false)
+  for name in io.list_names("t") { io.save("{to}/{name}", io.read("t/{name}"), durable: false) }
+}
+
 test "an update to a table that was just copied outlasts a power failure" {
   with_busy_table(() => {
-    // Like cp, this syncs nothing.
-    io.make_folders("copy", durable: false)
-    for name in io.list_names("t") { io.save("copy/{name}", io.read("t/{name}"), durable: false) }
-
+    copy_table("copy")
     expect run_command("apply copy", input: "increment 2 16\n").stdout == "ready 9\nok 10\n"
     power_loss()
     expect run_command("dump copy") == CommandResult { stdout: "0 +22 9\n1 +33 2\n2 +11 20\n" }
+  })
+}
+
+test "so does one to a copy that's named by a link from elsewhere" {
+  with_busy_table(() => {
+    io.make_folders("deep")
+    file_details.make_symlink("deep/t", "link")
+    copy_table("deep/t")
+    expect run_command("apply link", input: "increment 2 16\n").stdout == "ready 9\nok 10\n"
+    power_loss()
+    expect run_command("dump deep/t") == CommandResult { stdout: "0 +22 9\n1 +33 2\n2 +11 20\n" }
   })
 }
 
