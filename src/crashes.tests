@@ -160,6 +160,75 @@ test "whatever part of a table isn't on the disk yet, what recovery reports is d
   })
 }
 
+// After this, a power failure gives the folder another name unless the one above it is synced.
+fn unsettle_name(path: Path) {
+  io.rename(path, "{path}.lost")
+  io.rename("{path}.lost", path, durable: false)
+}
+
+// `unsettled` is the folder at `real`, or one on the way to it.
+fn expect_durable_after(command: Str, name: Str, real: Path, unsettled: Path) {
+  if command != "create" { expect run_command("create {real}").exit_code == 0 }
+  unsettle_name(unsettled)
+  expect run_command("{command} {name}").exit_code == 0
+  power_loss()
+  expect run_command("dump {real}") == CommandResult {}
+}
+
+test "however a folder is named, each command makes the whole of its real name durable" {
+  set_time_limit(120s)
+  scenarios.run(main.main, autostart: false, () => {
+    io.make_private_folders("top/deep/t")
+    io.make_folders("links")
+    file_details.make_symlink("../top/deep/t", "links/t")
+    file_details.make_symlink("../top/deep", "links/deep")
+    file_details.make_symlink("/here/links/t", "second_link")
+    io.sync_tree(".")
+    expect_durable_after(
+      each("create", "apply", "recover"),
+      each(
+        "top/deep/t",
+        "top/deep/t/.",
+        "/here/top/deep/t/",
+        "links/t",
+        "links/t/",
+        "links/t/.",
+        "links/t/../t",
+        "links/deep/t",
+        "second_link",
+      ),
+      "top/deep/t",
+      each<Path>("top/deep/t", "top/deep", "top"),
+    )
+  })
+}
+
+test "that holds for the working folder too" {
+  scenarios.run(main.main, autostart: false, () => {
+    io.remove_tree("data")  // Every scene begins with this folder.
+    expect_durable_after(each("create", "apply", "recover"), each(".", "./"), "/here", "/here")
+  })
+}
+
+test "a link that a table was named by outlasts a power failure too" {
+  with_busy_table(() => {
+    io.make_folders("links")
+    file_details.make_symlink("../t", "links/t")
+    unsettle_name("links/t")
+    expect run_command("apply links/t").exit_code == 0
+    power_loss()
+    expect run_command("dump links/t").exit_code == 0
+  })
+}
+
+test "a table can be used below a folder that its user may pass through, but not read" {
+  scenarios.run(main.main, autostart: false, () => {
+    expect run_command("create top/deep/t").exit_code == 0
+    file_details.chmod(each<Path>("top", "top/deep"), 0o100)
+    expect run_command("apply top/deep/t", input: "join +11\n").exit_code == 0
+  })
+}
+
 type Harm = removed | emptied | cut_short | grown | first_byte_changed | last_byte_changed
 
 fn do_harm(path: Path, harm: Harm) {
