@@ -5,7 +5,7 @@ None.
 
 ## Rules that must always hold
 1. A position that a client has been told, in `ready`, `ok` or `refused`, is never lost or given out
-   again, whether the program is killed or the power fails.
+   again, whether the program is killed or the power fails, and however the folder was named.
 2. Recovery gives exactly the table that the committed updates produce in order. Nobody is counted
    twice for one increment.
 3. A swap is never left half done.
@@ -41,8 +41,10 @@ None.
   won't do for a copy, since the last segment and `committed` are written in place.
 - A command keeps to the folder that it locked, even if that's moved and another takes its name. The
   folder may be reached by a symbolic link, but the files in it can't be links.
-- `apply` and `recover` begin by syncing the table's files, and its name as it was given, so a table
-  that was just copied or moved is safe to use.
+- `create`, `apply` and `recover` begin by syncing the folder's name as it was given, and every
+  folder on its real path. `apply` and `recover` then sync the table's files, so a table that was
+  just copied or moved is safe to use. A folder above it that can't be synced, as when the user may
+  not read it, is passed over.
 - A folder with log segments and no snapshot is a damaged table.
 - Deleted segments give their space back over the next commits, at least as fast as the log grows,
   or else when `apply` ends.

@@ -119,8 +119,9 @@ table CannotStart | message: Str {
 type Locked { folder: io.Folder, held: io.Lock }
 
 fn lock(path: Path, shared: Bool) -> Locked {
-  claim never uses files except [files.read, io.Folder.open_to_edit, io.Folder.lock, io.sync_parent]
+  claim never uses files except [files.read, io.Folder.open_to_edit, io.Folder.lock, sync_name]
   claim if succeeds { io.Folder.lock(result.folder, shared: shared) returned _ }
+  claim if succeeds and not shared { sync_name(path) returned _ }
 
   folder = if shared { io.Folder.open_to_read(path) } else { io.Folder.open_to_edit(path) }
   held = folder.lock(wait: 0s, shared: shared) catch io.Error { reason: :busy, .. } {
@@ -128,8 +129,24 @@ fn lock(path: Path, shared: Bool) -> Locked {
   }
 
   // The folder may just have been copied or moved, and no update is safer than its name.
-  if not shared { io.sync_parent(path) }
+  if not shared { sync_name(path) }
   Locked { folder, held }
+}
+
+// Makes the name durable as it was given, and then each part of the real one. That's elsewhere if
+// the folder was given as `.` or by a link.
+fn sync_name(path: Path) {
+  claim never uses files except [files.read, io.sync_parent]
+
+  io.sync_parent(path)
+
+  // Check can't trace this path, and warns. But it's the argument's own, and the limits allow a
+  // sync of each folder on the way there.
+  var real = system.any_path(io.real_path(path))
+  loop {
+    io.sync_parent(real)
+    real = real.parent() else return
+  }
 }
 
 fn lock_table(path: Path, shared: Bool = false) -> Locked {
