@@ -37,6 +37,12 @@ printf 'ready 8\nrefused 9: the line is too long\n1 +22 0\n' | diff - out
 expect_exit 2 "$PROGRAM" dump missing
 expect_text err 'no table'
 
+# The library's advice on modes doesn't reach a simulated command's standard error, so it's tried here.
+mkdir -m 755 shared
+echo 'keep me' > shared/notes.txt
+expect_exit 2 "$PROGRAM" create shared
+echo "subtable: that folder isn't empty" | diff - err
+
 rm t/log.*
 expect_exit 3 "$PROGRAM" dump t
 expect_text err 'log record 1 is missing'
