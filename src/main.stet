@@ -57,6 +57,15 @@ claim never uses files except [
   file_details.metadata_of,
 ]
 
+// Given a folder that others can use, this call advises its user to shut them out. So it's made
+// only where there's no folder yet, or one that has been found fit for a table.
+claim before io.make_private_folders(path, _) {
+  (lock(path, _) failed io.Error { reason: :missing | :not_folder, .. })
+    or any lock(given, _) returned locked {
+      given == path and store.check_empty(locked.folder) returned _
+    }
+}
+
 // What's repaired is what was read under that lock. Otherwise another command's updates could come
 // in between, and be written over.
 claim before recovery.recover(folder) {

@@ -37,11 +37,28 @@ printf 'ready 8\nrefused 9: the line is too long\n1 +22 0\n' | diff - out
 expect_exit 2 "$PROGRAM" dump missing
 expect_text err 'no table'
 
-# The library's advice on modes doesn't reach a simulated command's standard error, so it's tried here.
-mkdir -m 755 shared
+# The library's advice on modes doesn't reach a simulated command's standard error, so it's tried
+# here. A folder that's turned down gets the reason alone, and keeps its mode.
+mkdir shared hidden nested
 echo 'keep me' > shared/notes.txt
-expect_exit 2 "$PROGRAM" create shared
-echo "subtable: that folder isn't empty" | diff - err
+touch hidden/.notes
+mkdir nested/below
+ln -s shared link
+for mode in 755 750 1777 700; do
+  for folder in shared hidden nested link t; do
+    chmod "$mode" "$folder"
+    expect_exit 2 "$PROGRAM" create "$folder"
+    echo "subtable: that folder isn't empty" | diff - err
+    expect_exit 2 flock "$folder" "$PROGRAM" create "$folder"
+    echo "subtable: the table is in use by another command" | diff - err
+    test "$(stat -L -c %a "$folder")" = "$mode"
+  done
+done
+
+# One that does get a table is still warned of.
+mkdir -m 755 empty
+expect_exit 0 "$PROGRAM" create empty
+expect_text err 'chmod 700'
 
 rm t/log.*
 expect_exit 3 "$PROGRAM" dump t
