@@ -48,7 +48,8 @@ None.
 - A folder with log segments and no snapshot is a damaged table.
 - Deleted segments give their space back over the next commits, at least as fast as the log grows,
   or else when `apply` ends.
-- `create` makes a missing folder private to its user, and refuses one that isn't empty.
+- `create` makes a missing folder private to its user, and refuses one that isn't empty. It advises
+  `chmod 700` only for an empty folder that others can use, and leaves its mode as it is.
 - If a write or a sync fails, as on a full disk, `apply` stops. The next run recovers as after a
   crash.
 - A snapshot moves only as updates come. One that's unfinished when `apply` ends is begun again by

@@ -84,6 +84,7 @@ claim never uses files except [
   files.read,
   io.make_private_folders,
   lock,
+  store.check_empty,
   store.create,
   store.repair,
   session.serve,
@@ -171,11 +172,18 @@ fn lock_table(path: Path, shared: Bool = false) -> Locked {
 fn create(path: Path, options: Create) {
   size = settings.SizeBase.binary.parse_size(options.log_budget) else fail CannotStart.bad_budget
   budget = Budget { bytes: BudgetBytes.of(size) else fail CannotStart.bad_budget }
-  io.make_private_folders(path) catch io.Error { reason: :not_folder, .. } {
-    fail CannotStart.not_folder
+  locked = lock(path, shared: false) catch io.Error { reason: :missing | :not_folder, .. } {
+    io.make_private_folders(path) catch io.Error { reason: :not_folder, .. } {
+      fail CannotStart.not_folder
+    }
+
+    lock(path, shared: false)
   }
 
-  locked = lock(path, shared: false)
+  // The folder is there by now. The second call turns down one that another user may have planted,
+  // and warns of one that others can use.
+  store.check_empty(locked.folder)
+  io.make_private_folders(path)
   store.create(locked.folder, snapshot.Settings { budget, section_rows: options.section_rows })
 }
 
