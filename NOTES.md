@@ -35,7 +35,8 @@ None.
 - A line that's too long is answered only once its ending arrives.
 - Words are parted by spaces, tabs, carriage returns and form feeds, which may also begin a line.
 - A refusal that takes a position counts as an update in these notes, but changes no subscriber.
-  The log keeps neither its line nor its reason.
+  The log keeps neither its line nor its reason. A build from before refusals were logged can't
+  read such a log.
 - One command has a table at a time, though several dumps may share it. The others exit at once.
   To copy a table's folder, hold a shared `flock` on it, or the copy may be damaged. Hard links
   won't do for a copy, since the last segment and `committed` are written in place.

@@ -126,6 +126,12 @@ what's on the disk after a crash.
 - The table refuses an update just for the reasons in NOTES.md, and is then unchanged. An accepted
   one changes it as was asked, and is added to the log. So the live table is always what the logged
   changes make of the recovered one, in order.
+- A line that should take a position takes just the next one, whether it's made or refused, and no
+  other line takes any. A refused line changes no subscriber. Telling which lines should, and that
+  the reply gives that position, are only tested.
+- A whole line is refused as too long just when it has more than 1,024 bytes, and no more input than
+  that is kept from one read to the next. The memory that's used was measured by hand: under 1 MB
+  for a line of 1 GB.
 - Each section is given the live rows, with the position at which they stand. A snapshot is
   published only if every row in it is true in that way, and it has everyone who had joined by its
   start.
@@ -137,14 +143,15 @@ what's on the disk after a crash.
   rows. Where they go in the files, and the snapshot's header and checksums, are only tested.
 - No number has two owners, in the live table or a recovered one.
 - Replies are written only after a commit, and a commit writes the bytes that are waiting and then
-  syncs that file. That those are the new records, and that each `ok` has one, is only tested.
+  syncs that file. That those are the new records, and that each position in a reply has one, is
+  only tested.
 - A snapshot is published only when all its sections have been copied, it has been synced and it
   isn't ahead of the committed log. Recovery never accepts one that's ahead of the log it has read.
 - A segment is deleted only if it ends at or before the start of a snapshot that was just published,
   or was read at startup and synced along with its folder. Finding segments by their names, and the
   copy that recovery puts in place of a torn one, are only tested.
 - The records that the log keeps, and a spare segment, fit in the budget, and pacing always leaves
-  room for the next update. The files' sizes are only tested.
+  room for the next update or refusal. The files' sizes are only tested.
 - `apply` catches up with the snapshot's pace before it's ready. After that, an update waits for at
   most its even share of sections, rounded up, where a snapshot is shared among about one update for
   every 90 bytes of the budget. This counts sections, and says nothing of time.
@@ -154,13 +161,16 @@ what's on the disk after a crash.
   The table is read only once it's locked, and every file is reached through an open folder, never
   by the folder's name. That the lock is kept to the end, and keeps other commands out, is only
   tested.
+- `create` makes the call that may advise `chmod 700` only if it found no folder, or has locked it
+  and checked that it's empty. That check is only tested.
 
-**Also only tested:** that nothing acknowledged is lost or repeated after a crash, even in a table
-that was just copied; telling a torn end from damage; that the files' layout doesn't change;
-permissions; parsing; the wording of replies; and the report. The tests compare with a plain model,
-simulate kills, power failures and a failing disk at each file operation, damage each file, run two
-commands at once, kill the built program at random, and run a million subscribers through it. No
-test limits how long an update waits: those times were measured by hand.
+**Also only tested:** that no position that was answered is lost or repeated after a crash, even in
+a table that was just copied, however it's named; resuming by position, and the script for it;
+telling a torn end from damage; that the files' layout doesn't change; permissions; parsing; the
+wording of replies; and the report. The tests compare with a plain model, simulate kills, power
+failures and a failing disk at each file operation, damage each file, run two commands at once, kill
+the built program at random, and run a million subscribers through it. No test limits how long an
+update waits: those times were measured by hand.
 
 **Checked at each recovery:** every checksum, that the log has no gap and reaches both the last
 position known to be committed and the snapshot's newest section, and that each number has one
