@@ -34,9 +34,9 @@ None.
   ending, since it may have been cut short.
 - A line that's too long is answered only once its ending arrives.
 - Words are parted by spaces, tabs, carriage returns and form feeds, which may also begin a line.
-- A refusal that takes a position counts as an update in these notes, but changes no subscriber.
-  The log keeps neither its line nor its reason. A build from before refusals were logged can't
-  read such a log.
+- A refusal that takes a position counts towards the log's budget and the snapshot's pace as an
+  update does, and changes no subscriber. The log keeps neither its line nor its reason. A build
+  from before refusals were logged can't read such a log.
 - One command has a table at a time, though several dumps may share it. The others exit at once.
   To copy a table's folder, hold a shared `flock` on it, or the copy may be damaged. Hard links
   won't do for a copy, since the last segment and `committed` are written in place.
@@ -53,7 +53,7 @@ None.
   `chmod 700` only for an empty folder that others can use, and leaves its mode as it is.
 - If a write or a sync fails, as on a full disk, `apply` stops. The next run recovers as after a
   crash.
-- A snapshot moves only as updates come. One that's unfinished when `apply` ends is begun again by
-  the next, which catches up with the pace before it prints `ready`.
+- A snapshot moves only as positions are taken. One that's unfinished when `apply` ends is begun
+  again by the next, which catches up with the pace before it prints `ready`.
 - After a crash and before the next `apply` or `recover`, `dump` may show unanswered updates that a
   power failure could still undo.

@@ -207,6 +207,7 @@ pub fn Store.keep_pace(edit self) {
   }
 
   while draft.copied < due {
+    // Only the sections that are due are copied, which is what limits an update's wait.
     invariant draft.copied <= due
       and Draft.copy_next_section.calls.size == draft.copied - copied_before
 

@@ -99,7 +99,7 @@ test "the log is within its budget at every instant, even as recovery copies fro
   })
 }
 
-test "refusals alone keep the snapshot moving and the log within its budget, even with nobody there" {
+test "refusals alone move the snapshot and keep the log in its budget, even with nobody there" {
   folder = open_folder()
   var store = new_store(folder, 360, 1)
   subscribers = each(0, 3)

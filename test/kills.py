@@ -39,7 +39,8 @@ def apply_to_model(model, update):
 
 
 def reply_to(update, position):
-    return f"refused {position}: no such subscriber" if update[1] == SUBSCRIBERS else f"ok {position}"
+    is_refused = update[1] == SUBSCRIBERS
+    return f"refused {position}: no such subscriber" if is_refused else f"ok {position}"
 
 
 def feed(pipe, updates):

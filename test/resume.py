@@ -1,5 +1,5 @@
 #!/usr/bin/env python3
-"""Runs README.md's script for resuming, after a run that stopped at each line of an awkward file."""
+"""Runs README.md's script for resuming, after a run that stops at each line of an odd file."""
 import os
 import pathlib
 import subprocess
