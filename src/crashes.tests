@@ -89,6 +89,22 @@ test "the same holds if recovery is interrupted too" {
   })
 }
 
+test "whatever fails while an empty table refuses every line, no answered position is lost" {
+  set_time_limit(120s)
+  scenarios.run(main.main, autostart: false, () => {
+    _ = run_command("create t --log-budget 360")
+    lines = List<Text>.filled(10, "swap 0 1")  // That's enough for two snapshots, of no sections.
+    interrupted = simulate(() => send(lines))
+    power_loss()
+    position = recovered_position()
+    expect position >= interrupted.stdout.count("refused")
+
+    _ = send(lines[position..])
+    power_loss()
+    expect recovered_position() == lines.size
+  })
+}
+
 test "a client that has lost a refusal doesn't repeat an increment" {
   scenarios.run(main.main, autostart: false, () => {
     _ = run_command("create t")
