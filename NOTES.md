@@ -9,27 +9,45 @@ None.
 2. Recovery gives exactly the table that the committed updates produce in order. Nobody is counted
    twice for one increment.
 3. A swap is never left half done.
-4. Each phone number has one owner.
+4. No number ever has two owners, and one that was freed is still free after recovery, unless a
+   later update took it.
 5. Log records are deleted only after a complete, durable snapshot makes them unnecessary.
 6. The log never outgrows its budget, even if every line is refused.
 7. Updates don't wait for a whole save: the snapshot is spread evenly between them.
 8. A client that resumes by position has each of its lines dealt with exactly once, whichever
    replies were lost and whichever lines were refused.
-9. Memory doesn't grow with the length of a line.
+9. Memory doesn't grow with the length of a line. Neither it nor the files keep growing as
+   subscribers renumber, leave and rejoin.
+10. A charge by number goes once, to whoever owned the number at that line, whoever owns it later
+    and whenever the program crashes.
+11. An id is never given to anyone else. While someone has left, they own no number and their
+    counter doesn't change.
 
 ## Other rules
-- The updates are increments, swaps and joins. Nobody leaves, and a subscriber has one counter.
+- A subscriber has one counter. `leave` and `renumber` free their number for the very next line.
+  Someone who has left keeps their row for good, and `rejoin` may give them any free number.
 - The log's budget counts the bytes in the log's files, at every instant, and not snapshots. It's
   chosen when the table is created, and can't be changed later.
 - If the budget is tiny beside the table, the budget wins: more sections are copied between one
   update and the next, and updates slow down. None is refused.
 - If recovery finds damage, or a number with two owners, it says so, changes nothing and serves
   nothing. It doesn't guess.
-- Ids count from 0 in the order of joining. A counter starts at 0, and stays with its subscriber in
-  a swap.
+- Ids count from 0 in the order of joining, and a `join` always makes a new one. A counter starts at
+  0, and stays with its subscriber when they swap, renumber, leave or rejoin.
 - A number is `+` and 1 to 15 digits, of which the first isn't 0. An amount is 0 or more.
-- An update is refused if it joins with a number that has an owner, names a subscriber who isn't
-  there, swaps a subscriber with themselves, or would take a counter past 2^63 − 1.
+- A request is refused for the first of these that applies:
+  1. The line is malformed, or else a word is, from left to right. In place of an id, a word that
+     begins with `+` is judged as a number, and any other that's malformed is `no such subscriber`.
+  2. For each subscriber named, from left to right: there's no such id, or the number has no owner.
+     Then they have left, unless it's a `get` or a `rejoin`, or it's a `rejoin` and they haven't.
+  3. The number to be given has an owner, even the same subscriber. A swap names one subscriber
+     twice, in whatever ways. An increment would take a counter past 2^63 − 1.
+- The log and `--details` name subscribers by id, however the request did.
+- The report has a line `renumbers:`, `leaves:` or `rejoins:` only if the log has such a record. Its
+  `snapshot:` and `section` lines include those who have left. `verified:` doesn't, and is followed
+  by `former subscribers: N` if there are any.
+- Tables from earlier builds open as they are. Those builds can't be relied on to read one that has
+  since had a `renumber`, a `leave` or a `rejoin`.
 - Every line gets one reply, in order. A blank line is refused, and so is a last line with no line
   ending, since it may have been cut short.
 - A line that's too long is answered only once its ending arrives.
