@@ -24,6 +24,7 @@ pub type Change =
   | join(id: Id, number: PhoneNumber)
   | increment(id: Id, amount: Count)
   | swap(first: Half, second: Half)
+  | renumber(id: Id, number: PhoneNumber)
   | refusal
 
 // The rest of this file defines the table that `changes` produce, one after another, from `base`.
@@ -41,6 +42,7 @@ pub spec fn number_after(base: [Row], changes: [Change], id: Int) -> Int {
     :join(joined, number) if joined == id => number
     :swap(_, second) if second.id == id => second.number
     :swap(first, _) if first.id == id => first.number
+    :renumber(renumbered, number) if renumbered == id => number
     else => number_after(base, changes[..changes.size - 1], id)
   }
 }
@@ -75,6 +77,7 @@ pub spec fn can_follow(base: [Row], changes: [Change], next: Change) -> Bool {
     :join(id, _) => id == size
     :increment(id, amount) => id < size and counter_after(base, changes, id) + amount <= max_count
     :swap(first, second) => first.id < size and second.id < size
+    :renumber(id, _) => id < size
     :refusal => true
   }
 }

@@ -30,19 +30,21 @@ pub fn parse(line: [u8]) -> Request {
   if not line.ends_with("\n") { fail BadLine.unfinished }
   if line.size > max_line_bytes { fail BadLine.too_long }
   match line.words().list() {
-    ["join", number] => :update(:join(parse_number(number) else fail BadLine.bad_number))
+    ["join", number] => :update(:join(parse_number(number)))
     ["increment", id, amount] => :update(:increment(parse_id(id), parse_amount(amount)))
     ["swap", first, second] => :update(:swap(parse_id(first), parse_id(second)))
     ["get", id] => :get(parse_id(id))
+    ["renumber", id, number] => :update(:renumber(parse_id(id), parse_number(number)))
     else => fail BadLine.unknown_request
   }
 }
 
 // Each number has just one spelling, or it could have an owner for each.
-fn parse_number(word: [u8]) -> PhoneNumber? {
-  digits = try word.strip_prefix("+")
-  if digits.starts_with("0") { return none }
-  PhoneNumber.of(try digits.parse_digits(10))
+fn parse_number(word: [u8]) -> PhoneNumber {
+  digits = word.strip_prefix("+") else fail BadLine.bad_number
+  if digits.starts_with("0") { fail BadLine.bad_number }
+  number = digits.parse_digits(10) else fail BadLine.bad_number
+  PhoneNumber.of(number) else fail BadLine.bad_number
 }
 
 fn parse_id(word: [u8]) -> Id {

@@ -2,12 +2,14 @@ test "each request, with any spacing and either line ending" {
   expect parse("join +999999999999999\n") == :update(:join(999_999_999_999_999))
   expect parse("increment 3 9223372036854775807\r\n") == :update(:increment(3, Int.max_value()))
   expect parse("  swap\t0  12 \n") == :update(:swap(0, 12))
+  expect parse("renumber 1 +44\n") == :update(:renumber(1, 44))
   expect parse("get 5\n") == :get(5)
 }
 
 test "a number has one spelling" {
   number = each("44", "+044", "+0", "+", "++44", "+-44", "+4x", "+4_4", "+1000000000000000")
   expect parse("join {number}\n") fails BadLine.bad_number
+  expect parse("renumber 0 {number}\n") fails BadLine.bad_number
 }
 
 test "ids and amounts are in range" {

@@ -5,6 +5,8 @@ test "the layout on disk stays as it is" {
     == "02000000020000000000000005010000000000000000000000000000000000000000000092b4df7d"
   expect codec.hex(encode(:refusal, 7))
     == "040000000000000000000000000000000000000000000000000000000000000000000000e0594283"
+  expect codec.hex(encode(:renumber(2, 0x105), 7))
+    == "050000000200000000000000050100000000000000000000000000000000000000000000a696b8e6"
 }
 
 test "a damaged bit is noticed" (change: Change, position: Position, at: u8, bit: u8) {

@@ -110,6 +110,12 @@ fn apply_missing(
       if lacks_second { rows[second.id].number = second.number }
       swap_outcome(lacks_first, lacks_second)
     }
+    :renumber(id, number) => {
+      if position <= image.position_of(id) { return :already_there }
+      if id >= rows.size { fail Misfit { position } }
+      rows[id].number = number
+      :applied
+    }
     :refusal => :already_there
   }
 }

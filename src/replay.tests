@@ -30,6 +30,14 @@ test "an increment at the very position of a copy isn't repeated, and the next i
   expect replayed.outcomes == [:already_there, :applied, :applied]
 }
 
+test "a number that passes from an early section to a late one ends with its last owner" {
+  // The snapshot has 100 twice.
+  log: [Change] = [:renumber(0, 300), :renumber(1, 100)]
+  replayed = replay(image_of([10, 12], [(100, 1), (100, 2)]), log)
+  expect replayed.rows == rows_of([(300, 1), (100, 2)])
+  expect replayed.outcomes == [:applied, :already_there]
+}
+
 test "a change that can't follow from the snapshot is reported" {
   change = each(
     Change.join(1, 300),
@@ -37,6 +45,7 @@ test "a change that can't follow from the snapshot is reported" {
     Change.increment(2, 1),
     Change.increment(1, max_count),
     Change.swap(Half { id: 0, number: 300 }, Half { id: 2, number: 100 }),
+    Change.renumber(2, 300),
   )
   expect replay(image_of([10, 10], [(100, 0), (200, 5)]), [change]) fails Misfit { position: 11 }
 }

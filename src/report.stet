@@ -7,11 +7,13 @@ data Tally { applied: Int = 0, half_applied: Int = 0, already_there: Int = 0 }
 
 pub fn summary(recovered: Recovery) -> Text {
   var joins = Tally {}, increments = Tally {}, swaps = Tally {}, refusals = Tally {}
+  var renumbers = Tally {}
   for at, change in recovered.log.changes {
     edit tally = match change {
       :join(_, _) => joins
       :increment(_, _) => increments
       :swap(_, _) => swaps
+      :renumber(_, _) => renumbers
       :refusal => refusals
     }
 
@@ -25,14 +27,14 @@ pub fn summary(recovered: Recovery) -> Text {
   log = recovered.log
   records = log.changes.size.with_noun("record", "records")
   torn = log.torn_bytes.with_noun("torn byte", "torn bytes")
-  refused = refusals.already_there
-  refusals_line = if refused > 0 { "\nrefusals: {refused.with_commas()}" } else { "" }
+  occasional_lines =
+    renumbers.line_if_any("renumbers") + count_line_if_any("refusals", refusals.already_there)
   """
     snapshot: {describe_image(recovered.saved.image)}
     log: {records} after position {log.base}, {torn} dropped
     joins: {joins.describe(has_halves: false)}
     increments: {increments.describe(has_halves: false)}
-    swaps: {swaps.describe(has_halves: true)}{refusals_line}
+    swaps: {swaps.describe(has_halves: true)}{occasional_lines}
     verified: {subscribers(recovered.live.rows.size)}, and each number has one owner
     recovered to position {log.end()}
     """
@@ -41,6 +43,15 @@ pub fn summary(recovered: Recovery) -> Text {
 fn Tally.describe(self, has_halves: Bool) -> Text {
   completed = if has_halves { "{@half_applied.with_commas()} completed, " } else { "" }
   "{@applied.with_commas()} applied, {completed}{@already_there.with_commas()} already there"
+}
+
+// This and the next begin with a line ending, so that they can be left out with no gap.
+fn Tally.line_if_any(self, label: Str) -> Text {
+  if self == Tally {} { "" } else { "\n{label}: {@describe(has_halves: false)}" }
+}
+
+fn count_line_if_any(label: Str, count: Int) -> Text {
+  if count == 0 { "" } else { "\n{label}: {count.with_commas()}" }
 }
 
 fn subscribers(count: Size) -> Text { count.with_noun("subscriber", "subscribers") }
@@ -71,6 +82,7 @@ fn describe_record(position: Position, change: Change, outcome: Outcome) -> Text
     :join(_, number) => "join +{number}"
     :increment(id, amount) => "increment {id} {amount}"
     :swap(first, second) => "swap {first.id} {second.id}"
+    :renumber(id, number) => "renumber {id} +{number}"
     :refusal => return "record {position}: refused"
   }
 

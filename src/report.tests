@@ -31,3 +31,24 @@ test "refusals are counted with commas, and listed in their places" {
   details(recovered, line => listed.extend(line))
   expect listed.starts_with("record 1: refused\nrecord 2 (join +11): applied\nrecord 3: refused\n")
 }
+
+test "renumbers are counted and listed, and come before the refusals" {
+  folder = io.Folder.open_or_create("d")
+  store.create(folder, Settings { budget: Budget { bytes: 1 << 20 }, section_rows: 1 })
+  var open = store.open(folder, recovery.recover(folder))
+  _ = open.update(:join(11))
+  _ = open.update(:renumber(0, 22))
+  open.log_refusal()
+  open.commit()
+
+  recovered = recovery.recover(folder)
+  expect summary(recovered).lines()[4..7] == [
+    "swaps: 0 applied, 0 completed, 0 already there",
+    "renumbers: 1 applied, 0 already there",
+    "refusals: 1",
+  ]
+
+  var listed = List<u8>()
+  details(recovered, line => listed.extend(line))
+  expect listed.contains("\nrecord 2 (renumber 0 +22): applied\n")
+}

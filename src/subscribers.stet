@@ -4,7 +4,11 @@ import ./changes {
 }
 
 // What a client asks for. The table turns it into a Change, which is what the log keeps.
-pub type Update = join(PhoneNumber) | increment(Id, Count) | swap(Id, Id)
+pub type Update =
+  | join(PhoneNumber)
+  | increment(Id, Count)
+  | swap(Id, Id)
+  | renumber(Id, PhoneNumber)
 
 pub table Refusal    | message: Str {
   number_taken       | "that number already has an owner"
@@ -54,6 +58,8 @@ pub fn Table.refusal(self, update: Update) -> Refusal? {
     :increment(id, amount) if amount > max_count - @rows[id].counter => :counter_full
     :swap(a, b) if a >= @rows.size or b >= @rows.size => :unknown_subscriber
     :swap(a, b) if a == b => :same_subscriber
+    :renumber(id, _) if id >= @rows.size => :unknown_subscriber
+    :renumber(_, number) if @owners.has(number) => :number_taken
     else => none
   }
 }
@@ -64,6 +70,7 @@ pub fn Table.apply(edit self, update: Update) -> Change {
     :join(number) => every row in old @rows { row.number != number }
     :increment(id, amount) => id < old @rows.size and (old @rows)[id].counter + amount <= max_count
     :swap(a, b) => a != b and a < old @rows.size and b < old @rows.size
+    :renumber(id, number) => id < old @rows.size and every row in old @rows { row.number != number }
   }
 
   claim if fails { @rows == old @rows }
@@ -100,6 +107,12 @@ pub fn Table.apply(edit self, update: Update) -> Change {
       @owners[second.number] = b
       :swap(first, second)
     }
+    :renumber(id, number) => {
+      @owners.swap_remove(@rows[id].number)
+      @rows[id].number = number
+      @owners[number] = id
+      :renumber(id, number)
+    }
   }
 }
 
@@ -114,5 +127,6 @@ pub spec fn is_change_for(change: Change, update: Update, rows: [Row]) -> Bool {
       and b < rows.size
       and second.id == b
       and first.number == rows[b].number
+    :renumber(id, number) => change == :renumber(id, number)
   }
 }

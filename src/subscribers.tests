@@ -17,6 +17,8 @@ test "an update that can't be made is refused, and changes nothing" {
   expect live.apply(:increment(0, max_count - 4)) fails Refusal.counter_full
   expect live.apply(:swap(0, 2)) fails Refusal.unknown_subscriber
   expect live.apply(:swap(1, 1)) fails Refusal.same_subscriber
+  expect live.apply(:renumber(2, 100)) fails Refusal.unknown_subscriber
+  expect live.apply(:renumber(0, each(100, 200))) fails Refusal.number_taken
   expect live.rows == two_subscribers().rows
 }
 
@@ -29,4 +31,12 @@ test "a counter can reach its largest value" {
 test "rows in which a number has two owners aren't a table" {
   rows: List<Row> = [7, 8, 7].map(number => Row { number, counter: 0 })
   expect Table.new(rows) fails SharedNumber { number: 7, first: 0, second: 2 }
+}
+
+test "a renumber keeps the counter, and frees the old number at once" {
+  var live = two_subscribers()
+  expect live.apply(:renumber(0, 300)) == :renumber(0, 300)
+  expect live.apply(:join(300)) fails Refusal.number_taken
+  expect live.apply(:join(100)) == :join(2, 100)
+  expect live.rows.map(row => (row.number, row.counter)) == [(300, 5), (200, 0), (100, 0)]
 }
