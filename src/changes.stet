@@ -13,7 +13,8 @@ pub type PhoneNumber = Int where 1 <= it <= 999_999_999_999_999
 pub const max_count = 9_223_372_036_854_775_807
 pub type Count = Int where 0 <= it <= max_count
 
-pub data Row { number: PhoneNumber, counter: Count }
+// Someone who has left keeps their row, and has no number.
+pub data Row { number: PhoneNumber?, counter: Count }
 
 // One side of a swap, with the number that this subscriber ends up with. The log has to say what
 // that is: the other side's section may have been copied later, when it no longer had the number.
@@ -25,6 +26,7 @@ pub type Change =
   | increment(id: Id, amount: Count)
   | swap(first: Half, second: Half)
   | renumber(id: Id, number: PhoneNumber)
+  | leave(id: Id)
   | refusal
 
 // The rest of this file defines the table that `changes` produce, one after another, from `base`.
@@ -36,13 +38,14 @@ pub spec fn size_after(base: [Row], changes: [Change]) -> Int {
   if last is :join(id, _) { max(before, id + 1) } else { before }
 }
 
-pub spec fn number_after(base: [Row], changes: [Change], id: Int) -> Int {
-  last = changes.last() else return if 0 <= id < base.size { base[id].number } else { 0 }
+pub spec fn number_after(base: [Row], changes: [Change], id: Int) -> PhoneNumber? {
+  last = changes.last() else return if 0 <= id < base.size { base[id].number } else { none }
   match last {
     :join(joined, number) if joined == id => number
     :swap(_, second) if second.id == id => second.number
     :swap(first, _) if first.id == id => first.number
     :renumber(renumbered, number) if renumbered == id => number
+    :leave(left) if left == id => none
     else => number_after(base, changes[..changes.size - 1], id)
   }
 }
@@ -72,14 +75,19 @@ pub spec fn is_possible(base: [Row], changes: [Change]) -> Bool {
 }
 
 pub spec fn can_follow(base: [Row], changes: [Change], next: Change) -> Bool {
-  size = size_after(base, changes)
   match next {
-    :join(id, _) => id == size
-    :increment(id, amount) => id < size and counter_after(base, changes, id) + amount <= max_count
-    :swap(first, second) => first.id < size and second.id < size
-    :renumber(id, _) => id < size
+    :join(id, _) => id == size_after(base, changes)
+    :increment(id, amount) =>
+      has_number_after(base, changes, id) and counter_after(base, changes, id) + amount <= max_count
+    :swap(first, second) =>
+      has_number_after(base, changes, first.id) and has_number_after(base, changes, second.id)
+    :renumber(id, _) | :leave(id) => has_number_after(base, changes, id)
     :refusal => true
   }
+}
+
+spec fn has_number_after(base: [Row], changes: [Change], id: Int) -> Bool {
+  id < size_after(base, changes) and number_after(base, changes, id) is not none
 }
 
 pub proof fn never_shrinks(base: [Row], changes: [Change], done: Int) {
@@ -113,7 +121,7 @@ proof fn nobody_is_early(base: [Row], changes: [Change]) {
   require is_possible(base, changes)
   claim every id: Id {
     if id >= size_after(base, changes) {
-      number_after(base, changes, id) == 0 and counter_after(base, changes, id) == 0
+      number_after(base, changes, id) is none and counter_after(base, changes, id) == 0
     }
   }
 

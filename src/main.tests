@@ -33,6 +33,14 @@ test "updates are answered with their positions, and outlast the run" {
   })
 }
 
+test "get and dump show someone who has left, with their counter" {
+  with_table(() => {
+    ran = run_command("apply t", input: "join +11\nincrement 0 5\nleave 0\nget 0\njoin +11\n")
+    expect ran.stdout == "ready 0\nok 1 subscriber 0\nok 2\nok 3\n0 left 5\nok 4 subscriber 1\n"
+    expect run_command("dump t") == CommandResult { stdout: "0 left 5\n1 +11 0\n" }
+  })
+}
+
 test "a refusal takes a position, unless it's of a get or an unfinished line, and the rest go on" {
   with_table(() => {
     ran = run_command("apply t", input: "join +11\njoin +11\nget 1\nincrement 0 2\nincrement 0 1")

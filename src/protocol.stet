@@ -35,6 +35,7 @@ pub fn parse(line: [u8]) -> Request {
     ["swap", first, second] => :update(:swap(parse_id(first), parse_id(second)))
     ["get", id] => :get(parse_id(id))
     ["renumber", id, number] => :update(:renumber(parse_id(id), parse_number(number)))
+    ["leave", id] => :update(:leave(parse_id(id)))
     else => fail BadLine.unknown_request
   }
 }
@@ -60,4 +61,9 @@ pub fn add_acknowledgment(edit out: Text, change: Change, position: Position) {
   out.push('\n')
 }
 
-pub fn add_row(edit out: Text, id: Id, row: Row) { out.add("{id} +{row.number} {row.counter}\n") }
+pub fn add_row(edit out: Text, id: Id, row: Row) {
+  match row.number {
+    some(number) => out.add("{id} +{number} {row.counter}\n")
+    none => out.add("{id} left {row.counter}\n")
+  }
+}

@@ -3,6 +3,7 @@ test "each request, with any spacing and either line ending" {
   expect parse("increment 3 9223372036854775807\r\n") == :update(:increment(3, Int.max_value()))
   expect parse("  swap\t0  12 \n") == :update(:swap(0, 12))
   expect parse("renumber 1 +44\n") == :update(:renumber(1, 44))
+  expect parse("leave 1\n") == :update(:leave(1))
   expect parse("get 5\n") == :get(5)
 }
 

@@ -10,6 +10,7 @@ const increment_kind: u32 = 2
 const swap_kind: u32 = 3
 const refusal_kind: u32 = 4
 const renumber_kind: u32 = 5
+const leave_kind: u32 = 6
 const checksum_at = 36
 
 pub type Record = [u8; record_bytes]
@@ -22,6 +23,7 @@ pub fn encode(change: Change, position: Position) -> Record {
     :increment(id, amount) => with_fields(increment_kind, id, amount, 0, 0)
     :swap(first, second) => with_fields(swap_kind, first.id, first.number, second.id, second.number)
     :renumber(id, number) => with_fields(renumber_kind, id, number, 0, 0)
+    :leave(id) => with_fields(leave_kind, id, 0, 0, 0)
     :refusal => with_fields(refusal_kind, 0, 0, 0, 0)
   }
 
@@ -49,6 +51,7 @@ pub fn decode(record: [u8], position: Position) -> Change? {
   if kind == join_kind { return :join(id, try PhoneNumber.of(value)) }
   if kind == increment_kind { return :increment(id, try Count.of(value)) }
   if kind == renumber_kind { return :renumber(id, try PhoneNumber.of(value)) }
+  if kind == leave_kind { return :leave(id) }
   if kind == refusal_kind { return :refusal }
   if kind != swap_kind { return none }
   :swap(

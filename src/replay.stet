@@ -58,7 +58,7 @@ pub fn replay(image: Image, log: [Change]) -> Replayed {
         size_after(base, log[..seen]) <= size_after(base, log[..done])
       }
     } by {
-      never_shrinks(base, log, done)  // Nobody ever leaves the table.
+      never_shrinks(base, log, done)  // Even those who leave keep their rows.
     }
 
     outcomes.push(apply_missing(edit rows, image, image.start + done + 1, change))
@@ -98,7 +98,10 @@ fn apply_missing(
     }
     :increment(id, amount) => {
       if position <= image.position_of(id) { return :already_there }
-      if id >= rows.size or amount > max_count - rows[id].counter { fail Misfit { position } }
+      if not has_number(rows, id) or amount > max_count - rows[id].counter {
+        fail Misfit { position }
+      }
+
       rows[id].counter += amount
       :applied
     }
@@ -106,19 +109,31 @@ fn apply_missing(
       if first.id >= rows.size or second.id >= rows.size { fail Misfit { position } }
       lacks_first = position > image.position_of(first.id)
       lacks_second = position > image.position_of(second.id)
+
+      // A side that has its half already may have left since.
+      if lacks_first and not has_number(rows, first.id) { fail Misfit { position } }
+      if lacks_second and not has_number(rows, second.id) { fail Misfit { position } }
       if lacks_first { rows[first.id].number = first.number }
       if lacks_second { rows[second.id].number = second.number }
       swap_outcome(lacks_first, lacks_second)
     }
     :renumber(id, number) => {
       if position <= image.position_of(id) { return :already_there }
-      if id >= rows.size { fail Misfit { position } }
+      if not has_number(rows, id) { fail Misfit { position } }
       rows[id].number = number
+      :applied
+    }
+    :leave(id) => {
+      if position <= image.position_of(id) { return :already_there }
+      if not has_number(rows, id) { fail Misfit { position } }
+      rows[id].number = none
       :applied
     }
     :refusal => :already_there
   }
 }
+
+fn has_number(rows: [Row], id: Id) -> Bool { id < rows.size and rows[id].number is not none }
 
 table swap_outcome(lacks_first: Bool, lacks_second: Bool) -> Outcome {
   true  | true  => :applied

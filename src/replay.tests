@@ -1,12 +1,12 @@
-import ./changes { Half }
-import ./subscribers { Table, Update }
+import ./changes { Half, PhoneNumber }
+import ./subscribers { Refusal, Table, Update }
 
-fn rows_of(pairs: [(Int, Int)]) -> List<Row> {
+fn rows_of(pairs: [(PhoneNumber?, Int)]) -> List<Row> {
   pairs.map(((number, counter)) => Row { number, counter })
 }
 
 // Two sections of one row each, in a snapshot that began at position 10.
-fn image_of(copied_at: [Position], rows: [(Int, Int)]) -> Image {
+fn image_of(copied_at: [Position], rows: [(PhoneNumber?, Int)]) -> Image {
   Image { start: 10, section_rows: 1, copied_at: copy copied_at, rows: rows_of(rows) }
 }
 
@@ -46,8 +46,23 @@ test "a change that can't follow from the snapshot is reported" {
     Change.increment(1, max_count),
     Change.swap(Half { id: 0, number: 300 }, Half { id: 2, number: 100 }),
     Change.renumber(2, 300),
+    Change.leave(2),
   )
   expect replay(image_of([10, 10], [(100, 0), (200, 5)]), [change]) fails Misfit { position: 11 }
+}
+
+test "a swap is completed even though its other side had left by the time they were copied" {
+  replayed = replay(image_of([10, 12], [(100, 1), (none, 2)]), [exchange, :leave(1)])
+  expect replayed.rows == rows_of([(200, 1), (none, 2)])
+  expect replayed.outcomes == [:first_half_applied, :already_there]
+}
+
+test "a change to someone who has left is reported" {
+  left = each(0, 1)
+  change = each(Change.increment(left, 1), exchange, Change.renumber(left, 300), Change.leave(left))
+  expect replay(image_of([10, 10], [(100, 0), (200, 5)]), [:leave(left), change]) fails Misfit {
+    position: 12,
+  }
 }
 
 type Few = Int where 0 <= it < 7
@@ -74,7 +89,7 @@ test "wherever the copies fall, replay gives the live table" (
     }
 
     if update is some(wanted) {
-      log.push(if live.refusal(wanted) is none { live.apply(wanted) } else { :refusal })
+      log.push(live.apply(wanted) catch Refusal(_) { Change.refusal })
     } else if rows.size < total {
       rows.extend(live.rows[rows.size..min(rows.size + section_rows, total)])
       copied_at.push(4 + log.size)

@@ -7,13 +7,14 @@ data Tally { applied: Int = 0, half_applied: Int = 0, already_there: Int = 0 }
 
 pub fn summary(recovered: Recovery) -> Text {
   var joins = Tally {}, increments = Tally {}, swaps = Tally {}, refusals = Tally {}
-  var renumbers = Tally {}
+  var renumbers = Tally {}, leaves = Tally {}
   for at, change in recovered.log.changes {
     edit tally = match change {
       :join(_, _) => joins
       :increment(_, _) => increments
       :swap(_, _) => swaps
       :renumber(_, _) => renumbers
+      :leave(_) => leaves
       :refusal => refusals
     }
 
@@ -27,15 +28,18 @@ pub fn summary(recovered: Recovery) -> Text {
   log = recovered.log
   records = log.changes.size.with_noun("record", "records")
   torn = log.torn_bytes.with_noun("torn byte", "torn bytes")
-  occasional_lines =
-    renumbers.line_if_any("renumbers") + count_line_if_any("refusals", refusals.already_there)
+  occasional_lines = renumbers.line_if_any("renumbers")
+    + leaves.line_if_any("leaves")
+    + count_line_if_any("refusals", refusals.already_there)
+  current = recovered.live.current_count()
+  former_line = count_line_if_any("former subscribers", recovered.live.rows.size - current)
   """
     snapshot: {describe_image(recovered.saved.image)}
     log: {records} after position {log.base}, {torn} dropped
     joins: {joins.describe(has_halves: false)}
     increments: {increments.describe(has_halves: false)}
     swaps: {swaps.describe(has_halves: true)}{occasional_lines}
-    verified: {subscribers(recovered.live.rows.size)}, and each number has one owner
+    verified: {subscribers(current)}, and each number has one owner{former_line}
     recovered to position {log.end()}
     """
 }
@@ -83,6 +87,7 @@ fn describe_record(position: Position, change: Change, outcome: Outcome) -> Text
     :increment(id, amount) => "increment {id} {amount}"
     :swap(first, second) => "swap {first.id} {second.id}"
     :renumber(id, number) => "renumber {id} +{number}"
+    :leave(id) => "leave {id}"
     :refusal => return "record {position}: refused"
   }
 

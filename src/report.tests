@@ -52,3 +52,20 @@ test "renumbers are counted and listed, and come before the refusals" {
   details(recovered, line => listed.extend(line))
   expect listed.contains("\nrecord 2 (renumber 0 +22): applied\n")
 }
+
+test "those who have left are counted apart from those who are verified, with commas" {
+  folder = io.Folder.open_or_create("d")
+  store.create(folder, Settings { budget: Budget { bytes: 1 << 20 }, section_rows: 1 })
+  var open = store.open(folder, recovery.recover(folder))
+  for number in 1..=1001 { _ = open.update(:join(number)) }
+  for id in 0..1000 { _ = open.update(:leave(id)) }
+  open.commit()
+
+  expect summary(recovery.recover(folder)).lines()[4..] == [
+    "swaps: 0 applied, 0 completed, 0 already there",
+    "leaves: 1,000 applied, 0 already there",
+    "verified: 1 subscriber, and each number has one owner",
+    "former subscribers: 1,000",
+    "recovered to position 2001",
+  ]
+}

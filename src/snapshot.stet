@@ -5,6 +5,8 @@
 //
 //   header:  "SUBSNAP1", log budget, rows per section, start position, rows
 //   section: the position at which it was copied, then each row's number and counter
+//
+// Someone who has left is saved with the number 0, which nobody can own.
 import crc
 import io
 import ./changes { Count, PhoneNumber, Position, Row }
@@ -22,6 +24,7 @@ const header_bytes = 40
 const position_bytes = 8
 const row_bytes = 16
 const checksum_bytes = 4
+const no_number = 0
 
 // Syncing as we go keeps the last sync short, which would otherwise hold up updates for about as
 // long as a whole save.
@@ -113,7 +116,8 @@ spec fn Draft.next_section(self, rows: [Row]) -> [Row] {
 // These bytes are a section, less its checksum, that has this position and these rows.
 spec fn is_section(part: [u8], position: Position, rows: [Row]) -> Bool {
   part.size == 8 + 16 * rows.size and part.le_i64(0) == position and every n in 0..rows.size {
-    part.le_i64(8 + 16 * n) == rows[n].number and part.le_i64(16 + 16 * n) == rows[n].counter
+    part.le_i64(8 + 16 * n) == (rows[n].number else 0)
+      and part.le_i64(16 + 16 * n) == rows[n].counter
   }
 }
 
@@ -125,7 +129,7 @@ fn encode_section(position: Position, rows: [Row]) -> List<u8> {
   for done, row in rows {
     invariant is_section(part, position, rows[..done])
 
-    part.put_le64(u64(row.number))
+    part.put_le64(u64(row.number else no_number))
     part.put_le64(u64(row.counter))
   }
 
@@ -243,7 +247,8 @@ fn parse_section(part: [u8], start: Position, edit rows: List<Row>) -> Position?
       if is_section(part, position, section) { rows == old rows + section[..(at - 8) / 16] }
     }
 
-    number = try PhoneNumber.of(try part.le_i64(at))
+    saved = try part.le_i64(at)
+    number: PhoneNumber? = if saved == no_number { none } else { try PhoneNumber.of(saved) }
     rows.push(Row { number, counter: try Count.of(try part.le_i64(at + 8)) })
   }
 

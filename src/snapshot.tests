@@ -33,6 +33,16 @@ test "each section reads back as it was when it was copied, with that position" 
     == Saved { settings, image: Image { start: 4, section_rows: 2, copied_at: [5, 7], rows } }
 }
 
+test "someone who has left is saved with the number 0, and reads back with their counter" {
+  folder = open_folder()
+  rows: List<Row> = [Row { number: none, counter: 7 }]
+  var draft = begin(folder, settings, 0, 1)
+  draft.copy_next_section(rows, 0)
+  _ = draft.publish(0)
+  expect io.read("d/snapshot")[52..68] == [0, 0, 0, 0, 0, 0, 0, 0, 7, 0, 0, 0, 0, 0, 0, 0]
+  expect read(folder).image.rows == rows
+}
+
 test "any damaged byte is noticed" {
   folder = open_folder()
   var bytes = saved_bytes(folder)

@@ -25,7 +25,7 @@ type Small = Int where 1 <= it <= 3
 type Step = join(Few) | increment(Few, Few) | swap(Few, Few) | restart
 
 // The plain model: a list of (number, counter), changed as SPEC.md says. False is a refusal.
-fn model_step(edit model: List<(Int, Int)>, update: Update) -> Bool {
+fn model_step(edit model: List<(Int?, Int)>, update: Update) -> Bool {
   match update {
     :join(number) if model.all(row => row.0 != number) => model.push((number, 0))
     :increment(id, amount) if id < model.size => model[id].1 += amount
@@ -38,7 +38,9 @@ fn model_step(edit model: List<(Int, Int)>, update: Update) -> Bool {
   true
 }
 
-fn pairs(rows: [Row]) -> List<(Int, Int)> { rows.map(row => (Int(row.number), Int(row.counter))) }
+fn pairs(rows: [Row]) -> List<(Int?, Int)> {
+  rows.map(row => (row.number.map(number => Int(number)), Int(row.counter)))
+}
 
 test "after every commit, recovery gives the model's table and the log is within its budget" (
   segment_records: Small,
@@ -48,7 +50,7 @@ test "after every commit, recovery gives the model's table and the log is within
   budget_bytes = 360 * segment_records
   create(open_folder(), Settings { budget: Budget { bytes: budget_bytes }, section_rows })
   all_steps = List.filled_by(5, n => Step.join(n)) + steps
-  var model = List<(Int, Int)>(), position = 0
+  var model = List<(Int?, Int)>(), position = 0
   for run in all_steps.split_where(step => step is :restart) {
     folder = open_folder()
     var store = open(folder, recover(folder))
@@ -268,7 +270,7 @@ fn run_workload(edit acknowledged: Int) {
   folder = io.Folder.open_to_edit("d")
   recovered = recover(folder)
   done = recovered.log.end()
-  var model = List<(Int, Int)>()
+  var model = List<(Int?, Int)>()
   for update in workload()[..done] { expect model_step(edit model, update) }
   expect done >= acknowledged and pairs(recovered.live.rows) == model
 

@@ -9,10 +9,12 @@ pub type Update =
   | increment(Id, Count)
   | swap(Id, Id)
   | renumber(Id, PhoneNumber)
+  | leave(Id)
 
 pub table Refusal    | message: Str {
   number_taken       | "that number already has an owner"
   unknown_subscriber | "no such subscriber"
+  has_left           | "that subscriber has left"
   counter_full       | "the counter would overflow"
   same_subscriber    | "a swap needs two different subscribers"
 }
@@ -22,14 +24,17 @@ pub data SharedNumber { number: PhoneNumber, first: Id, second: Id }
 pub spec fn has_one_owner_each(rows: [Row]) -> Bool {
   every a in 0..rows.size {
     every b in 0..rows.size {
-      if a != b { rows[a].number != rows[b].number }
+      if a != b and rows[a].number is not none { rows[a].number != rows[b].number }
     }
   }
 }
 
 pub type Table { pub readonly rows: List<Row>, owners: Map<PhoneNumber, Id> }
   claim has_one_owner_each(@rows)
-  claim every id in 0..@rows.size { @owners.get(@rows[id].number) == id }
+  claim every id in 0..@rows.size {
+    if @rows[id].number is some(number) { @owners.get(number) == id }
+  }
+
   claim every number, id in @owners { id < @rows.size and @rows[id].number == number }
 
 // Verifies that each number has one owner.
@@ -41,36 +46,35 @@ pub fn Table.new(take rows: List<Row>) -> Table {
   for id, row in rows {
     invariant every number, owner in owners { owner < id and rows[owner].number == number }
 
-    if owners.get(row.number) is some(first) {
-      fail SharedNumber { number: row.number, first, second: id }
-    }
-
-    owners[row.number] = id
+    number = row.number else continue
+    if owners.get(number) is some(first) { fail SharedNumber { number, first, second: id } }
+    owners[number] = id
   }
 
   Table { rows, owners }
 }
 
-pub fn Table.refusal(self, update: Update) -> Refusal? {
-  match update {
-    :join(number) if @owners.has(number) => :number_taken
-    :increment(id, _) if id >= @rows.size => :unknown_subscriber
-    :increment(id, amount) if amount > max_count - @rows[id].counter => :counter_full
-    :swap(a, b) if a >= @rows.size or b >= @rows.size => :unknown_subscriber
-    :swap(a, b) if a == b => :same_subscriber
-    :renumber(id, _) if id >= @rows.size => :unknown_subscriber
-    :renumber(_, number) if @owners.has(number) => :number_taken
-    else => none
-  }
+// How many subscribers haven't left.
+pub fn Table.current_count(self) -> Size { @owners.size }
+
+fn Table.number_of(self, id: Id) -> PhoneNumber {
+  row = @rows.get(id) else fail Refusal.unknown_subscriber
+  row.number else fail Refusal.has_left
+}
+
+fn Table.check_free(self, number: PhoneNumber) {
+  if @owners.has(number) { fail Refusal.number_taken }
 }
 
 // Makes the update, and returns the change to log.
 pub fn Table.apply(edit self, update: Update) -> Change {
   claim succeeds == match update {
-    :join(number) => every row in old @rows { row.number != number }
-    :increment(id, amount) => id < old @rows.size and (old @rows)[id].counter + amount <= max_count
-    :swap(a, b) => a != b and a < old @rows.size and b < old @rows.size
-    :renumber(id, number) => id < old @rows.size and every row in old @rows { row.number != number }
+    :join(number) => is_free(old @rows, number)
+    :increment(id, amount) =>
+      is_current(old @rows, id) and (old @rows)[id].counter + amount <= max_count
+    :swap(a, b) => a != b and is_current(old @rows, a) and is_current(old @rows, b)
+    :renumber(id, number) => is_current(old @rows, id) and is_free(old @rows, number)
+    :leave(id) => is_current(old @rows, id)
   }
 
   claim if fails { @rows == old @rows }
@@ -86,21 +90,24 @@ pub fn Table.apply(edit self, update: Update) -> Change {
     }
   }
 
-  if @refusal(update) is some(reason) { fail reason }
   match update {
     :join(number) => {
+      @check_free(number)
       id = @rows.size
       @rows.push(Row { number, counter: 0 })
       @owners[number] = id
       :join(id, number)
     }
     :increment(id, amount) => {
+      _ = @number_of(id)
+      if amount > max_count - @rows[id].counter { fail Refusal.counter_full }
       @rows[id].counter += amount
       :increment(id, amount)
     }
     :swap(a, b) => {
-      first = Half { id: a, number: @rows[b].number }
-      second = Half { id: b, number: @rows[a].number }
+      second = Half { id: b, number: @number_of(a) }
+      first = Half { id: a, number: @number_of(b) }
+      if a == b { fail Refusal.same_subscriber }
       @rows[a].number = first.number
       @rows[b].number = second.number
       @owners[first.number] = a
@@ -108,12 +115,26 @@ pub fn Table.apply(edit self, update: Update) -> Change {
       :swap(first, second)
     }
     :renumber(id, number) => {
-      @owners.swap_remove(@rows[id].number)
+      freed = @number_of(id)
+      @check_free(number)
       @rows[id].number = number
+      @owners.swap_remove(freed)
       @owners[number] = id
       :renumber(id, number)
     }
+    :leave(id) => {
+      freed = @number_of(id)
+      @rows[id].number = none
+      @owners.swap_remove(freed)
+      :leave(id)
+    }
   }
+}
+
+spec fn is_current(rows: [Row], id: Id) -> Bool { id < rows.size and rows[id].number is not none }
+
+spec fn is_free(rows: [Row], number: PhoneNumber) -> Bool {
+  every row in rows { row.number != number }
 }
 
 pub spec fn is_change_for(change: Change, update: Update, rows: [Row]) -> Bool {
@@ -128,5 +149,6 @@ pub spec fn is_change_for(change: Change, update: Update, rows: [Row]) -> Bool {
       and second.id == b
       and first.number == rows[b].number
     :renumber(id, number) => change == :renumber(id, number)
+    :leave(id) => change == :leave(id)
   }
 }

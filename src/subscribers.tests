@@ -40,3 +40,31 @@ test "a renumber keeps the counter, and frees the old number at once" {
   expect live.apply(:join(100)) == :join(2, 100)
   expect live.rows.map(row => (row.number, row.counter)) == [(300, 5), (200, 0), (100, 0)]
 }
+
+test "someone who leaves keeps their id and counter, and the next to join may have their number" {
+  var live = two_subscribers()
+  expect live.apply(:leave(0)) == :leave(0)
+  expect live.current_count() == 1
+  expect live.apply(:join(100)) == :join(2, 100)
+  expect live.rows.map(row => (row.number, row.counter)) == [(none, 5), (200, 0), (100, 0)]
+}
+
+test "someone who has left is refused for that, before any later reason" {
+  var live = two_subscribers()
+  _ = live.apply(:leave(0))
+  update = each<Update>(
+    :increment(0, 0),
+    :increment(0, max_count),
+    :swap(0, each(0..3)),
+    :swap(1, 0),
+    :renumber(0, each(100, 200)),
+    :leave(0),
+  )
+  expect live.apply(update) fails Refusal.has_left
+  expect live.apply(each<Update>(:swap(2, 0), :leave(2))) fails Refusal.unknown_subscriber
+  expect live.rows == [Row { number: none, counter: 5 }, Row { number: 200, counter: 0 }]
+}
+
+test "those who have left don't share a number" {
+  expect Table.new(List.filled(2, Row { number: none, counter: 0 })).current_count() == 0
+}
