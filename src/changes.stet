@@ -27,6 +27,7 @@ pub type Change =
   | swap(first: Half, second: Half)
   | renumber(id: Id, number: PhoneNumber)
   | leave(id: Id)
+  | rejoin(id: Id, number: PhoneNumber)
   | refusal
 
 // The rest of this file defines the table that `changes` produce, one after another, from `base`.
@@ -46,6 +47,7 @@ pub spec fn number_after(base: [Row], changes: [Change], id: Int) -> PhoneNumber
     :swap(first, _) if first.id == id => first.number
     :renumber(renumbered, number) if renumbered == id => number
     :leave(left) if left == id => none
+    :rejoin(rejoined, number) if rejoined == id => number
     else => number_after(base, changes[..changes.size - 1], id)
   }
 }
@@ -82,6 +84,7 @@ pub spec fn can_follow(base: [Row], changes: [Change], next: Change) -> Bool {
     :swap(first, second) =>
       has_number_after(base, changes, first.id) and has_number_after(base, changes, second.id)
     :renumber(id, _) | :leave(id) => has_number_after(base, changes, id)
+    :rejoin(id, _) => id < size_after(base, changes) and number_after(base, changes, id) is none
     :refusal => true
   }
 }

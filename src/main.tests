@@ -21,6 +21,10 @@ fn stopped(exit_code: Int, message: Str) -> CommandResult {
   CommandResult { exit_code, stderr: "subtable: {message}\n" }
 }
 
+const expected_request =
+  "expected join NUMBER, increment ID AMOUNT, swap ID ID, renumber ID NUMBER, leave ID, "
+    + "rejoin ID NUMBER or get ID"
+
 const in_use = stopped(2, "the table is in use by another command")
 
 test "updates are answered with their positions, and outlast the run" {
@@ -72,8 +76,8 @@ test "a run's refusals outlast it, and recovery reports them" {
       ok 3
       0 +1 5
       refused: no such subscriber
-      refused: expected join NUMBER, increment ID AMOUNT, swap ID ID or get ID
-      refused 4: expected join NUMBER, increment ID AMOUNT, swap ID ID or get ID
+      refused: {expected_request}
+      refused 4: {expected_request}
       refused 5: a swap needs two different subscribers
       refused: the input ended in the middle of this line
 

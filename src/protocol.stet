@@ -6,8 +6,12 @@ pub const max_line_bytes = 1024  // That counts its ending.
 
 pub type Request = update(Update) | get(Id)
 
+const expected_request =
+  "expected join NUMBER, increment ID AMOUNT, swap ID ID, renumber ID NUMBER, leave ID, "
+    + "rejoin ID NUMBER or get ID"
+
 pub table BadLine | message: Str {
-  unknown_request | "expected join NUMBER, increment ID AMOUNT, swap ID ID or get ID"
+  unknown_request | expected_request
   bad_number      | "a number is + and 1 to 15 digits, of which the first isn't 0"
   bad_id          | "no such subscriber"
   bad_amount      | "an amount is a whole number from 0 to 9223372036854775807"
@@ -36,6 +40,7 @@ pub fn parse(line: [u8]) -> Request {
     ["get", id] => :get(parse_id(id))
     ["renumber", id, number] => :update(:renumber(parse_id(id), parse_number(number)))
     ["leave", id] => :update(:leave(parse_id(id)))
+    ["rejoin", id, number] => :update(:rejoin(parse_id(id), parse_number(number)))
     else => fail BadLine.unknown_request
   }
 }

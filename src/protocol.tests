@@ -4,13 +4,14 @@ test "each request, with any spacing and either line ending" {
   expect parse("  swap\t0  12 \n") == :update(:swap(0, 12))
   expect parse("renumber 1 +44\n") == :update(:renumber(1, 44))
   expect parse("leave 1\n") == :update(:leave(1))
+  expect parse("rejoin 1 +44\n") == :update(:rejoin(1, 44))
   expect parse("get 5\n") == :get(5)
 }
 
 test "a number has one spelling" {
   number = each("44", "+044", "+0", "+", "++44", "+-44", "+4x", "+4_4", "+1000000000000000")
   expect parse("join {number}\n") fails BadLine.bad_number
-  expect parse("renumber 0 {number}\n") fails BadLine.bad_number
+  expect parse("{each("renumber", "rejoin")} 0 {number}\n") fails BadLine.bad_number
 }
 
 test "ids and amounts are in range" {

@@ -11,6 +11,7 @@ const swap_kind: u32 = 3
 const refusal_kind: u32 = 4
 const renumber_kind: u32 = 5
 const leave_kind: u32 = 6
+const rejoin_kind: u32 = 7
 const checksum_at = 36
 
 pub type Record = [u8; record_bytes]
@@ -24,6 +25,7 @@ pub fn encode(change: Change, position: Position) -> Record {
     :swap(first, second) => with_fields(swap_kind, first.id, first.number, second.id, second.number)
     :renumber(id, number) => with_fields(renumber_kind, id, number, 0, 0)
     :leave(id) => with_fields(leave_kind, id, 0, 0, 0)
+    :rejoin(id, number) => with_fields(rejoin_kind, id, number, 0, 0)
     :refusal => with_fields(refusal_kind, 0, 0, 0, 0)
   }
 
@@ -52,6 +54,7 @@ pub fn decode(record: [u8], position: Position) -> Change? {
   if kind == increment_kind { return :increment(id, try Count.of(value)) }
   if kind == renumber_kind { return :renumber(id, try PhoneNumber.of(value)) }
   if kind == leave_kind { return :leave(id) }
+  if kind == rejoin_kind { return :rejoin(id, try PhoneNumber.of(value)) }
   if kind == refusal_kind { return :refusal }
   if kind != swap_kind { return none }
   :swap(

@@ -9,6 +9,8 @@ test "the layout on disk stays as it is" {
     == "050000000200000000000000050100000000000000000000000000000000000000000000a696b8e6"
   expect codec.hex(encode(:leave(2), 7))
     == "0600000002000000000000000000000000000000000000000000000000000000000000000e8f969f"
+  expect codec.hex(encode(:rejoin(2, 0x105), 7))
+    == "070000000200000000000000050100000000000000000000000000000000000000000000dee12181"
 }
 
 test "a damaged bit is noticed" (change: Change, position: Position, at: u8, bit: u8) {

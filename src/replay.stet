@@ -129,6 +129,12 @@ fn apply_missing(
       rows[id].number = none
       :applied
     }
+    :rejoin(id, number) => {
+      if position <= image.position_of(id) { return :already_there }
+      if id >= rows.size or has_number(rows, id) { fail Misfit { position } }
+      rows[id].number = number
+      :applied
+    }
     :refusal => :already_there
   }
 }

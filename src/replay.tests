@@ -47,6 +47,7 @@ test "a change that can't follow from the snapshot is reported" {
     Change.swap(Half { id: 0, number: 300 }, Half { id: 2, number: 100 }),
     Change.renumber(2, 300),
     Change.leave(2),
+    Change.rejoin(each(1, 2), 300),
   )
   expect replay(image_of([10, 10], [(100, 0), (200, 5)]), [change]) fails Misfit { position: 11 }
 }
@@ -55,6 +56,13 @@ test "a swap is completed even though its other side had left by the time they w
   replayed = replay(image_of([10, 12], [(100, 1), (none, 2)]), [exchange, :leave(1)])
   expect replayed.rows == rows_of([(200, 1), (none, 2)])
   expect replayed.outcomes == [:first_half_applied, :already_there]
+}
+
+test "someone who was copied while they had left is brought back, and then charged" {
+  log: [Change] = [:increment(1, 2), :leave(1), :rejoin(1, 300), :increment(1, 5)]
+  replayed = replay(image_of([10, 12], [(100, 1), (none, 2)]), log)
+  expect replayed.rows == rows_of([(100, 1), (300, 7)])
+  expect replayed.outcomes == [:already_there, :already_there, :applied, :applied]
 }
 
 test "a change to someone who has left is reported" {

@@ -7,7 +7,7 @@ data Tally { applied: Int = 0, half_applied: Int = 0, already_there: Int = 0 }
 
 pub fn summary(recovered: Recovery) -> Text {
   var joins = Tally {}, increments = Tally {}, swaps = Tally {}, refusals = Tally {}
-  var renumbers = Tally {}, leaves = Tally {}
+  var renumbers = Tally {}, leaves = Tally {}, rejoins = Tally {}
   for at, change in recovered.log.changes {
     edit tally = match change {
       :join(_, _) => joins
@@ -15,6 +15,7 @@ pub fn summary(recovered: Recovery) -> Text {
       :swap(_, _) => swaps
       :renumber(_, _) => renumbers
       :leave(_) => leaves
+      :rejoin(_, _) => rejoins
       :refusal => refusals
     }
 
@@ -30,6 +31,7 @@ pub fn summary(recovered: Recovery) -> Text {
   torn = log.torn_bytes.with_noun("torn byte", "torn bytes")
   occasional_lines = renumbers.line_if_any("renumbers")
     + leaves.line_if_any("leaves")
+    + rejoins.line_if_any("rejoins")
     + count_line_if_any("refusals", refusals.already_there)
   current = recovered.live.current_count()
   former_line = count_line_if_any("former subscribers", recovered.live.rows.size - current)
@@ -88,6 +90,7 @@ fn describe_record(position: Position, change: Change, outcome: Outcome) -> Text
     :swap(first, second) => "swap {first.id} {second.id}"
     :renumber(id, number) => "renumber {id} +{number}"
     :leave(id) => "leave {id}"
+    :rejoin(id, number) => "rejoin {id} +{number}"
     :refusal => return "record {position}: refused"
   }
 

@@ -5,7 +5,9 @@ import ./main
 
 with scenarios
 
-const expected_request = "expected join NUMBER, increment ID AMOUNT, swap ID ID or get ID"
+const expected_request =
+  "expected join NUMBER, increment ID AMOUNT, swap ID ID, renumber ID NUMBER, leave ID, "
+    + "rejoin ID NUMBER or get ID"
 
 type Line =
   | join

@@ -10,11 +10,13 @@ pub type Update =
   | swap(Id, Id)
   | renumber(Id, PhoneNumber)
   | leave(Id)
+  | rejoin(Id, PhoneNumber)
 
 pub table Refusal    | message: Str {
   number_taken       | "that number already has an owner"
   unknown_subscriber | "no such subscriber"
   has_left           | "that subscriber has left"
+  has_not_left       | "that subscriber hasn't left"
   counter_full       | "the counter would overflow"
   same_subscriber    | "a swap needs two different subscribers"
 }
@@ -75,6 +77,7 @@ pub fn Table.apply(edit self, update: Update) -> Change {
     :swap(a, b) => a != b and is_current(old @rows, a) and is_current(old @rows, b)
     :renumber(id, number) => is_current(old @rows, id) and is_free(old @rows, number)
     :leave(id) => is_current(old @rows, id)
+    :rejoin(id, number) => is_former(old @rows, id) and is_free(old @rows, number)
   }
 
   claim if fails { @rows == old @rows }
@@ -128,10 +131,20 @@ pub fn Table.apply(edit self, update: Update) -> Change {
       @owners.swap_remove(freed)
       :leave(id)
     }
+    :rejoin(id, number) => {
+      if id >= @rows.size { fail Refusal.unknown_subscriber }
+      if @rows[id].number is not none { fail Refusal.has_not_left }
+      @check_free(number)
+      @rows[id].number = number
+      @owners[number] = id
+      :rejoin(id, number)
+    }
   }
 }
 
 spec fn is_current(rows: [Row], id: Id) -> Bool { id < rows.size and rows[id].number is not none }
+
+spec fn is_former(rows: [Row], id: Id) -> Bool { id < rows.size and rows[id].number is none }
 
 spec fn is_free(rows: [Row], number: PhoneNumber) -> Bool {
   every row in rows { row.number != number }
@@ -150,5 +163,6 @@ pub spec fn is_change_for(change: Change, update: Update, rows: [Row]) -> Bool {
       and first.number == rows[b].number
     :renumber(id, number) => change == :renumber(id, number)
     :leave(id) => change == :leave(id)
+    :rejoin(id, number) => change == :rejoin(id, number)
   }
 }

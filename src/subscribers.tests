@@ -19,6 +19,8 @@ test "an update that can't be made is refused, and changes nothing" {
   expect live.apply(:swap(1, 1)) fails Refusal.same_subscriber
   expect live.apply(:renumber(2, 100)) fails Refusal.unknown_subscriber
   expect live.apply(:renumber(0, each(100, 200))) fails Refusal.number_taken
+  expect live.apply(:rejoin(2, 100)) fails Refusal.unknown_subscriber
+  expect live.apply(:rejoin(0, each(100, 300))) fails Refusal.has_not_left
   expect live.rows == two_subscribers().rows
 }
 
@@ -67,4 +69,14 @@ test "someone who has left is refused for that, before any later reason" {
 
 test "those who have left don't share a number" {
   expect Table.new(List.filled(2, Row { number: none, counter: 0 })).current_count() == 0
+}
+
+test "someone who rejoins has their id and counter again, and any number that's free" {
+  var live = two_subscribers()
+  _ = live.apply(:leave(0))
+  expect live.apply(:rejoin(0, 200)) fails Refusal.number_taken
+  number = each(100, 300)
+  expect live.apply(:rejoin(0, number)) == :rejoin(0, number)
+  expect live.apply(:join(number)) fails Refusal.number_taken
+  expect live.rows == [Row { number, counter: 5 }, Row { number: 200, counter: 0 }]
 }
