@@ -1,10 +1,10 @@
 // The lines that `apply` reads, and the lines that it answers with.
 import ./changes { Change, Count, Id, PhoneNumber, Position, Row }
-import ./subscribers { Update }
+import ./subscribers { Update, Who }
 
 pub const max_line_bytes = 1024  // That counts its ending.
 
-pub type Request = update(Update) | get(Id)
+pub type Request = update(Update) | get(Who)
 
 const expected_request =
   "expected join NUMBER, increment ID AMOUNT, swap ID ID, renumber ID NUMBER, leave ID, "
@@ -35,12 +35,12 @@ pub fn parse(line: [u8]) -> Request {
   if line.size > max_line_bytes { fail BadLine.too_long }
   match line.words().list() {
     ["join", number] => :update(:join(parse_number(number)))
-    ["increment", id, amount] => :update(:increment(parse_id(id), parse_amount(amount)))
-    ["swap", first, second] => :update(:swap(parse_id(first), parse_id(second)))
-    ["get", id] => :get(parse_id(id))
-    ["renumber", id, number] => :update(:renumber(parse_id(id), parse_number(number)))
-    ["leave", id] => :update(:leave(parse_id(id)))
-    ["rejoin", id, number] => :update(:rejoin(parse_id(id), parse_number(number)))
+    ["increment", who, amount] => :update(:increment(parse_who(who), parse_amount(amount)))
+    ["swap", first, second] => :update(:swap(parse_who(first), parse_who(second)))
+    ["get", who] => :get(parse_who(who))
+    ["renumber", who, number] => :update(:renumber(parse_who(who), parse_number(number)))
+    ["leave", who] => :update(:leave(parse_who(who)))
+    ["rejoin", who, number] => :update(:rejoin(parse_who(who), parse_number(number)))
     else => fail BadLine.unknown_request
   }
 }
@@ -51,6 +51,10 @@ fn parse_number(word: [u8]) -> PhoneNumber {
   if digits.starts_with("0") { fail BadLine.bad_number }
   number = digits.parse_digits(10) else fail BadLine.bad_number
   PhoneNumber.of(number) else fail BadLine.bad_number
+}
+
+fn parse_who(word: [u8]) -> Who {
+  if word.starts_with("+") { :owner(parse_number(word)) } else { :id(parse_id(word)) }
 }
 
 fn parse_id(word: [u8]) -> Id {

@@ -91,8 +91,8 @@ test "wherever the copies fall, replay gives the live table" (
   for step in steps + List.filled(total, Step.copy_section) {
     update: Update? = match step {
       :join => :join(live.rows.size + 1)
-      :increment(id, amount) => :increment(id, amount)
-      :swap(a, b) => :swap(a, b)
+      :increment(id, amount) => :increment(:id(id), amount)
+      :swap(a, b) => :swap(:id(a), :id(b))
       :copy_section => none
     }
 

@@ -37,7 +37,7 @@ test "renumbers are counted and listed, and come before the refusals" {
   store.create(folder, Settings { budget: Budget { bytes: 1 << 20 }, section_rows: 1 })
   var open = store.open(folder, recovery.recover(folder))
   _ = open.update(:join(11))
-  _ = open.update(:renumber(0, 22))
+  _ = open.update(:renumber(:id(0), 22))
   open.log_refusal()
   open.commit()
 
@@ -58,7 +58,7 @@ test "those who have left are counted apart from those who are verified, with co
   store.create(folder, Settings { budget: Budget { bytes: 1 << 20 }, section_rows: 1 })
   var open = store.open(folder, recovery.recover(folder))
   for number in 1..=1001 { _ = open.update(:join(number)) }
-  for id in 0..1000 { _ = open.update(:leave(id)) }
+  for id in 0..1000 { _ = open.update(:leave(:id(id))) }
   open.commit()
 
   expect summary(recovery.recover(folder)).lines()[4..] == [

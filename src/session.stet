@@ -81,9 +81,9 @@ fn carry_out(edit open: Store, line: [u8], edit replies: Text) -> Text? {
       change = open.update(update) catch Refusal(refusal) { return refusal.message }
       protocol.add_acknowledgment(edit replies, change, open.log.position)
     }
-    :get(id) => {
-      row = open.live.rows.get(id) else return Refusal.unknown_subscriber.message
-      protocol.add_row(edit replies, id, row)
+    :get(who) => {
+      id = open.live.find(who) catch Refusal(refusal) { return refusal.message }
+      protocol.add_row(edit replies, id, open.live.rows[id])
     }
   }
 

@@ -28,8 +28,8 @@ type Step = join(Few) | increment(Few, Few) | swap(Few, Few) | restart
 fn model_step(edit model: List<(Int?, Int)>, update: Update) -> Bool {
   match update {
     :join(number) if model.all(row => row.0 != number) => model.push((number, 0))
-    :increment(id, amount) if id < model.size => model[id].1 += amount
-    :swap(a, b) if a != b and max(a, b) < model.size => {
+    :increment(:id(id), amount) if id < model.size => model[id].1 += amount
+    :swap(:id(a), :id(b)) if a != b and max(a, b) < model.size => {
       (model[a].0, model[b].0) = (model[b].0, model[a].0)
     }
     else => return false
@@ -57,8 +57,8 @@ test "after every commit, recovery gives the model's table and the log is within
     for step in run {
       update: Update = match step {
         :join(n) => :join(100 + n)
-        :increment(id, amount) => :increment(id, amount)
-        :swap(a, b) => :swap(a, b)
+        :increment(id, amount) => :increment(:id(id), amount)
+        :swap(a, b) => :swap(:id(a), :id(b))
         :restart => panic("a run ends at a restart")
       }
 
@@ -122,7 +122,7 @@ test "recovery deletes the segments that a published snapshot left behind" {
   var store = new_store(folder, 360, 4)
   for number in 1..=5 { _ = store.update(:join(number)) }
   first_segment = io.read("d/log.000000000001")
-  for _ in 0..3 { _ = store.update(:swap(0, 4)) }
+  for _ in 0..3 { _ = store.update(:swap(:id(0), :id(4))) }
   store.keep_pace()
 
   io.save("d/log.000000000001", first_segment)  // A power failure can bring it back.
@@ -134,7 +134,7 @@ test "sections are copied between updates, and the log is kept until the last on
   folder = open_folder()
   var store = new_store(folder, 360, 1)
   for number in 1..=4 { _ = store.update(:join(number)) }
-  for _ in 0..4 { _ = store.update(:swap(0, 3)) }
+  for _ in 0..4 { _ = store.update(:swap(:id(0), :id(3))) }
   expect recover(folder).saved.image.start == 0 and log_bytes() == 8 * 40
 
   store.keep_pace()
@@ -160,7 +160,7 @@ test "the store frees a replaced snapshot as fast as the next is synced" {
 
   var store = open(folder, recover(folder)), sizes = List<Int>()
   for _ in 0..11 {
-    _ = store.update(:increment(0, 1))
+    _ = store.update(:increment(:id(0), 1))
     store.keep_pace()
     sizes.push(replaced.size())
   }
@@ -174,7 +174,7 @@ test "a snapshot that finishes doesn't free four segments at once" {
   folder = open_folder()
   var store = new_store(folder, 9 << 20, 1)
   _ = store.update(:join(1))
-  for _ in 0..store.log.budget.lap_records() { _ = store.update(:increment(0, 1)) }
+  for _ in 0..store.log.budget.lap_records() { _ = store.update(:increment(:id(0), 1)) }
   store.commit()
 
   free_before = Fs.free_bytes
@@ -194,7 +194,7 @@ test "updates never wait for much of the disk to be freed, and it's all freed in
     free_before = Fs.free_bytes
     for _ in 0..2000 {
       size = store.live.rows.size
-      _ = store.update(if size < subscribers { :join(size + 1) } else { :increment(0, 1) })
+      _ = store.update(if size < subscribers { :join(size + 1) } else { :increment(:id(0), 1) })
     }
 
     store.commit()
@@ -220,7 +220,7 @@ test "recovery turns down a snapshot that's ahead of a shortened log, even with 
   folder = open_folder()
   var store = new_store(folder, 360, 1)
   for number in 1..=4 { _ = store.update(:join(number)) }
-  for id in 0..4 { _ = store.update(:increment(id, 1)) }
+  for id in 0..4 { _ = store.update(:increment(:id(id), 1)) }
   store.keep_pace()
   expect recover(folder).saved.image.copied_at == [5, 6, 7, 8]
 
@@ -258,9 +258,9 @@ fn workload() -> List<Update> {
   List.filled_by(26, n => if n < 5 {
     Update.join(100 + n)
   } else if n % 2 == 0 {
-    Update.swap(n % 5, (n + 3) % 5)
+    Update.swap(:id(n % 5), :id((n + 3) % 5))
   } else {
-    Update.increment(n % 5, 1 << n)
+    Update.increment(:id(n % 5), 1 << n)
   })
 }
 

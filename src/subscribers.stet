@@ -3,18 +3,23 @@ import ./changes {
   Change, Count, Half, Id, PhoneNumber, Row, can_follow, is_table_after, max_count,
 }
 
-// What a client asks for. The table turns it into a Change, which is what the log keeps.
+// How a request names a subscriber: by id, or as whoever owns a number just then.
+pub type Who = id(Id) | owner(PhoneNumber)
+
+// What a client asks for. The table turns it into a Change, which is what the log keeps. That names
+// subscribers by id alone, since a number may have another owner in the snapshot.
 pub type Update =
   | join(PhoneNumber)
-  | increment(Id, Count)
-  | swap(Id, Id)
-  | renumber(Id, PhoneNumber)
-  | leave(Id)
-  | rejoin(Id, PhoneNumber)
+  | increment(Who, Count)
+  | swap(Who, Who)
+  | renumber(Who, PhoneNumber)
+  | leave(Who)
+  | rejoin(Who, PhoneNumber)
 
 pub table Refusal    | message: Str {
   number_taken       | "that number already has an owner"
   unknown_subscriber | "no such subscriber"
+  no_owner           | "that number has no owner"
   has_left           | "that subscriber has left"
   has_not_left       | "that subscriber hasn't left"
   counter_full       | "the counter would overflow"
@@ -59,9 +64,20 @@ pub fn Table.new(take rows: List<Row>) -> Table {
 // How many subscribers haven't left.
 pub fn Table.current_count(self) -> Size { @owners.size }
 
-fn Table.number_of(self, id: Id) -> PhoneNumber {
-  row = @rows.get(id) else fail Refusal.unknown_subscriber
-  row.number else fail Refusal.has_left
+pub fn Table.find(self, who: Who) -> Id {
+  claim succeeds == (id_of(@rows, who) is not none)
+  claim if succeeds { result < @rows.size and id_of(@rows, who) == result }
+
+  match who {
+    :id(id) => if id < @rows.size { id } else { fail Refusal.unknown_subscriber }
+    :owner(number) => @owners.get(number) else fail Refusal.no_owner
+  }
+}
+
+// Finds someone who hasn't left, and their number.
+fn Table.find_current(self, who: Who) -> (Id, PhoneNumber) {
+  id = @find(who)
+  (id, @rows[id].number else fail Refusal.has_left)
 }
 
 fn Table.check_free(self, number: PhoneNumber) {
@@ -72,12 +88,15 @@ fn Table.check_free(self, number: PhoneNumber) {
 pub fn Table.apply(edit self, update: Update) -> Change {
   claim succeeds == match update {
     :join(number) => is_free(old @rows, number)
-    :increment(id, amount) =>
-      is_current(old @rows, id) and (old @rows)[id].counter + amount <= max_count
-    :swap(a, b) => a != b and is_current(old @rows, a) and is_current(old @rows, b)
-    :renumber(id, number) => is_current(old @rows, id) and is_free(old @rows, number)
-    :leave(id) => is_current(old @rows, id)
-    :rejoin(id, number) => is_former(old @rows, id) and is_free(old @rows, number)
+    :increment(who, amount) => row_of(old @rows, who) is some(row)
+      and row.number is not none
+      and row.counter + amount <= max_count
+    :swap(a, b) => is_current(old @rows, a)
+      and is_current(old @rows, b)
+      and id_of(old @rows, a) != id_of(old @rows, b)
+    :renumber(who, number) => is_current(old @rows, who) and is_free(old @rows, number)
+    :leave(who) => is_current(old @rows, who)
+    :rejoin(who, number) => is_former(old @rows, who) and is_free(old @rows, number)
   }
 
   claim if fails { @rows == old @rows }
@@ -101,38 +120,40 @@ pub fn Table.apply(edit self, update: Update) -> Change {
       @owners[number] = id
       :join(id, number)
     }
-    :increment(id, amount) => {
-      _ = @number_of(id)
+    :increment(who, amount) => {
+      (id, _) = @find_current(who)
       if amount > max_count - @rows[id].counter { fail Refusal.counter_full }
       @rows[id].counter += amount
       :increment(id, amount)
     }
-    :swap(a, b) => {
-      second = Half { id: b, number: @number_of(a) }
-      first = Half { id: a, number: @number_of(b) }
+    :swap(one, other) => {
+      (a, number_of_a) = @find_current(one)
+      (b, number_of_b) = @find_current(other)
       if a == b { fail Refusal.same_subscriber }
+      first = Half { id: a, number: number_of_b }
+      second = Half { id: b, number: number_of_a }
       @rows[a].number = first.number
       @rows[b].number = second.number
       @owners[first.number] = a
       @owners[second.number] = b
       :swap(first, second)
     }
-    :renumber(id, number) => {
-      freed = @number_of(id)
+    :renumber(who, number) => {
+      (id, freed) = @find_current(who)
       @check_free(number)
       @rows[id].number = number
       @owners.swap_remove(freed)
       @owners[number] = id
       :renumber(id, number)
     }
-    :leave(id) => {
-      freed = @number_of(id)
+    :leave(who) => {
+      (id, freed) = @find_current(who)
       @rows[id].number = none
       @owners.swap_remove(freed)
       :leave(id)
     }
-    :rejoin(id, number) => {
-      if id >= @rows.size { fail Refusal.unknown_subscriber }
+    :rejoin(who, number) => {
+      id = @find(who)
       if @rows[id].number is not none { fail Refusal.has_not_left }
       @check_free(number)
       @rows[id].number = number
@@ -142,9 +163,23 @@ pub fn Table.apply(edit self, update: Update) -> Change {
   }
 }
 
-spec fn is_current(rows: [Row], id: Id) -> Bool { id < rows.size and rows[id].number is not none }
+// Whom a request names, going by the rows alone and not the index.
+spec fn id_of(rows: [Row], who: Who) -> Int? {
+  match who {
+    :id(id) => if id < rows.size { id } else { none }
+    :owner(number) => rows.find_where(row => row.number == number)
+  }
+}
 
-spec fn is_former(rows: [Row], id: Id) -> Bool { id < rows.size and rows[id].number is none }
+spec fn row_of(rows: [Row], who: Who) -> Row? { rows.get(try id_of(rows, who)) }
+
+spec fn is_current(rows: [Row], who: Who) -> Bool {
+  row_of(rows, who) is some(row) and row.number is not none
+}
+
+spec fn is_former(rows: [Row], who: Who) -> Bool {
+  row_of(rows, who) is some(row) and row.number is none
+}
 
 spec fn is_free(rows: [Row], number: PhoneNumber) -> Bool {
   every row in rows { row.number != number }
@@ -153,16 +188,17 @@ spec fn is_free(rows: [Row], number: PhoneNumber) -> Bool {
 pub spec fn is_change_for(change: Change, update: Update, rows: [Row]) -> Bool {
   match update {
     :join(number) => change is :join(id, given) and id == rows.size and given == number
-    :increment(id, amount) => change == :increment(id, amount)
+    :increment(who, amount) =>
+      change is :increment(id, added) and id_of(rows, who) == id and added == amount
     :swap(a, b) => change is :swap(first, second)
-      and a < rows.size
-      and first.id == a
-      and second.number == rows[a].number
-      and b < rows.size
-      and second.id == b
-      and first.number == rows[b].number
-    :renumber(id, number) => change == :renumber(id, number)
-    :leave(id) => change == :leave(id)
-    :rejoin(id, number) => change == :rejoin(id, number)
+      and id_of(rows, a) == first.id
+      and row_of(rows, a)?.number == second.number
+      and id_of(rows, b) == second.id
+      and row_of(rows, b)?.number == first.number
+    :renumber(who, number) =>
+      change is :renumber(id, given) and id_of(rows, who) == id and given == number
+    :leave(who) => change is :leave(id) and id_of(rows, who) == id
+    :rejoin(who, number) =>
+      change is :rejoin(id, given) and id_of(rows, who) == id and given == number
   }
 }
