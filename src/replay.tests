@@ -74,7 +74,16 @@ test "a change to someone who has left is reported" {
 }
 
 type Few = Int where 0 <= it < 7
-type Step = join | increment(Few, Few) | swap(Few, Few) | copy_section
+
+type Step =
+  | join
+  | increment(Few, Few)
+  | swap(Few, Few)
+  | renumber(Few, Few)
+  | leave(Few)
+  | rejoin(Few, Few)
+  | copy_section
+
 type Small = Int where 1 <= it <= 3
 
 // `early` joins come after the snapshot's start but are in it, as when it's begun again by a
@@ -93,6 +102,9 @@ test "wherever the copies fall, replay gives the live table" (
       :join => :join(live.rows.size + 1)
       :increment(id, amount) => :increment(:id(id), amount)
       :swap(a, b) => :swap(:id(a), :id(b))
+      :renumber(id, n) => :renumber(:id(id), n + 1)
+      :leave(id) => :leave(:id(id))
+      :rejoin(id, n) => :rejoin(:id(id), n + 1)
       :copy_section => none
     }
 

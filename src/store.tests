@@ -4,7 +4,7 @@ import ./changes { Row }
 import ./damage { Damage }
 import ./pacing { Budget }
 import ./recovery { recover }
-import ./subscribers { Refusal }
+import ./subscribers { Refusal, Who }
 
 with Fs, Disk, FileInfo, FileControl = FakeDisk.new()
 
@@ -22,23 +22,68 @@ fn log_bytes() -> Int {
 
 type Few = Int where 0 <= it < 9
 type Small = Int where 1 <= it <= 3
-type Step = join(Few) | increment(Few, Few) | swap(Few, Few) | restart
+type Name = id(Few) | owner(Few)
 
-// The plain model: a list of (number, counter), changed as SPEC.md says. False is a refusal.
-fn model_step(edit model: List<(Int?, Int)>, update: Update) -> Bool {
-  match update {
-    :join(number) if model.all(row => row.0 != number) => model.push((number, 0))
-    :increment(:id(id), amount) if id < model.size => model[id].1 += amount
-    :swap(:id(a), :id(b)) if a != b and max(a, b) < model.size => {
-      (model[a].0, model[b].0) = (model[b].0, model[a].0)
-    }
-    else => return false
+type Step =
+  | join(Few)
+  | increment(Name, Few)
+  | swap(Name, Name)
+  | renumber(Name, Few)
+  | leave(Name)
+  | rejoin(Name, Few)
+  | restart
+
+fn who_is(name: Name) -> Who {
+  match name {
+    :id(id) => :id(id)
+    :owner(n) => :owner(100 + n)
   }
-
-  true
 }
 
-fn pairs(rows: [Row]) -> List<(Int?, Int)> {
+// The plain model: a list of (number, counter), changed and refused as NOTES.md says.
+type Model = List<(Int?, Int)>
+
+fn model_step(edit model: Model, update: Update) {
+  match update {
+    :join(number) => model.push((free_in(model, number), 0))
+    :increment(who, amount) => {
+      id = find_in(model, who)
+      model[id].1 += amount
+    }
+    :swap(first, second) => {
+      (a, b) = (find_in(model, first), find_in(model, second))
+      if a == b { fail Refusal.same_subscriber }
+      (model[a].0, model[b].0) = (model[b].0, model[a].0)
+    }
+    :renumber(who, number) | :rejoin(who, number) => {
+      id = find_in(model, who, wants_former: update is :rejoin(_, _))
+      model[id].0 = free_in(model, number)
+    }
+    :leave(who) => {
+      id = find_in(model, who)
+      model[id].0 = none
+    }
+  }
+}
+
+fn find_in(model: Model, who: Who, wants_former: Bool = false) -> Int {
+  id = match who {
+    :id(given) => given
+    :owner(number) => model.find_where(row => row.0 == number) else fail Refusal.no_owner
+  }
+
+  if id >= model.size { fail Refusal.unknown_subscriber }
+  if model[id].0 is none and not wants_former { fail Refusal.has_left }
+  if model[id].0 is not none and wants_former { fail Refusal.has_not_left }
+  id
+}
+
+fn free_in(model: Model, number: Int) -> Int {
+  if model.any(row => row.0 == number) { fail Refusal.number_taken }
+  number
+}
+
+fn pairs(rows: [Row]) -> Model {
   rows.map(row => (row.number.map(number => Int(number)), Int(row.counter)))
 }
 
@@ -50,22 +95,27 @@ test "after every commit, recovery gives the model's table and the log is within
   budget_bytes = 360 * segment_records
   create(open_folder(), Settings { budget: Budget { bytes: budget_bytes }, section_rows })
   all_steps = List.filled_by(5, n => Step.join(n)) + steps
-  var model = List<(Int?, Int)>(), position = 0
+  var model: Model = [], position = 0
   for run in all_steps.split_where(step => step is :restart) {
     folder = open_folder()
     var store = open(folder, recover(folder))
     for step in run {
       update: Update = match step {
         :join(n) => :join(100 + n)
-        :increment(id, amount) => :increment(:id(id), amount)
-        :swap(a, b) => :swap(:id(a), :id(b))
+        :increment(name, amount) => :increment(who_is(name), amount)
+        :swap(a, b) => :swap(who_is(a), who_is(b))
+        :renumber(name, n) => :renumber(who_is(name), 100 + n)
+        :leave(name) => :leave(who_is(name))
+        :rejoin(name, n) => :rejoin(who_is(name), 100 + n)
         :restart => panic("a run ends at a restart")
       }
 
-      if model_step(edit model, update) {
+      var expected: Refusal? = none
+      model_step(edit model, update) catch Refusal(reason) { expected = reason }
+      if expected is none {
         _ = store.update(update)
       } else {
-        expect store.update(update) fails Refusal(_)
+        expect store.update(update) fails Refusal(reason) and reason == expected
         store.log_refusal()
       }
 
@@ -73,6 +123,7 @@ test "after every commit, recovery gives the model's table and the log is within
       position += 1
       recovered = recover(folder)
       expect pairs(recovered.live.rows) == model and recovered.log.end() == position
+      expect recovered.live.current_count() == model.count(row => row.0 is not none)
       expect log_bytes() <= budget_bytes
     }
 
@@ -270,8 +321,8 @@ fn run_workload(edit acknowledged: Int) {
   folder = io.Folder.open_to_edit("d")
   recovered = recover(folder)
   done = recovered.log.end()
-  var model = List<(Int?, Int)>()
-  for update in workload()[..done] { expect model_step(edit model, update) }
+  var model: Model = []
+  for update in workload()[..done] { model_step(edit model, update) }
   expect done >= acknowledged and pairs(recovered.live.rows) == model
 
   var store = open(folder, recovered)
