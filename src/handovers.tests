@@ -1,5 +1,5 @@
 // The real main, as numbers change hands.
-import server/scenarios { CommandResult, run_command }
+import server/scenarios { CommandResult, check_concurrent, power_loss, run_command }
 import ./main
 
 with scenarios
@@ -127,4 +127,82 @@ test "recovery follows a number through many hands in one snapshot, and reports 
       ("join +4422", "ok 20 subscriber 4"),
     ])
   })
+}
+
+// These fill a lap of a 720-byte log, so a snapshot is about to begin.
+const earlier = "join +11\njoin +22\njoin +33\njoin +44\n" + "increment 0 0\n".repeat(4)
+
+// +11 passes through every hand as that snapshot is written, and is left free. Each charge is its
+// own power of two, so the totals show whom it reached, and how often.
+const handovers: List<Text> = [
+  "increment +11 1",
+  "leave +11",
+  "renumber 3 +11",
+  "increment +11 2",
+  "swap +11 +22",
+  "increment +11 4",
+  "renumber +11 +44",
+  "increment +11 8",  // This is refused.
+  "rejoin 0 +11",
+  "increment +11 16",
+  "swap 2 +11",
+  "leave +11",
+  "increment 2 32",  // So is this.
+  "join +11",
+  "increment +11 64",
+  "leave +11",
+]
+
+fn with_full_lap(scene: fn()) {
+  scenarios.run(main.main, autostart: false, () => {
+    expect run_command("create t --log-budget 720 --section-rows 1").exit_code == 0
+    expect run_command("apply t", input: earlier).exit_code == 0
+    scene()
+  })
+}
+
+fn send(lines: [Text]) -> CommandResult {
+  run_command("apply t", input: lines.map(line => "{line}\n").join(""))
+}
+
+fn resume_after(answered: Int) {
+  power_loss()
+  ready = send([]).stdout.words().last()?.to_int() else panic("apply wasn't ready")
+  expect ready >= 8 + answered
+
+  _ = send(handovers[ready - 8..])
+  power_loss()
+  expect run_command("dump t").stdout == "0 +33 17\n1 +44 4\n2 left 0\n3 +22 2\n4 left 64\n"
+  expect send(["get +11", "join +11"]).stdout
+    == "ready 24\nrefused: that number has no owner\nok 25 subscriber 5\n"
+}
+
+test "whatever fails, a charge by number goes once to its owner then, and a freed number is free" {
+  set_time_limit(120s)
+  with_full_lap(() => {
+    replies = simulate(() => send(handovers)).stdout
+    resume_after(answered: max(replies.count("\n") - 1, 0))
+  })
+}
+
+test "the same holds if the power fails between any two lines" {
+  with_full_lap(() => {
+    sent = each(0..=handovers.size)
+    _ = send(handovers[..sent])
+    resume_after(answered: sent)
+  })
+}
+
+test "two commands that want one number act as if one ran after the other" {
+  set_time_limit(120s)
+  with_full_lap(
+    () => check_concurrent(
+      "apply t",
+      "apply t",
+      reads: ["dump t"],
+      busy: ["in use"],
+      first_input: "leave +11\nrejoin 0 +55\n",
+      second_input: "renumber +22 +55\nincrement +55 1\n",
+    )
+  )
 }

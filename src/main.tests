@@ -370,6 +370,21 @@ test "the layout of every file stays as it is" {
   })
 }
 
+test "a table that an earlier build left in a crash takes the new updates" {
+  scenarios.run(main, autostart: false, () => {
+    for (name, hex) in saved_files {
+      write_file("t/{name}", codec.from_hex(hex) else panic("the sample isn't hex"))
+    }
+
+    write_file("t/log.000000000008", "torn")
+    write_file("t/snapshot.partial", "SUBSNAP1")
+    requests =
+      "leave +22\nrenumber +11 +22\nrejoin 0 +11\nleave +33\n" + "increment +22 1\n".repeat(8)
+    expect run_command("apply t", input: requests).exit_code == 0
+    expect run_command("dump t") == CommandResult { stdout: "0 +11 15\n1 +22 15\n2 left 0\n" }
+  })
+}
+
 test "a new folder is private, and a snapshot keeps the permissions of the one it replaces" {
   with_table(() => {
     expect file_details.metadata("t", follow: true)?.mode == 0o700
