@@ -43,6 +43,7 @@ pub type Table { pub readonly rows: List<Row>, owners: Map<PhoneNumber, Id> }
   }
 
   claim every number, id in @owners { id < @rows.size and @rows[id].number == number }
+  claim @owners.size == @rows.count(row => row.number is not none)
 
 // Verifies that each number has one owner.
 pub fn Table.new(take rows: List<Row>) -> Table {
@@ -52,6 +53,7 @@ pub fn Table.new(take rows: List<Row>) -> Table {
   var owners = Map<PhoneNumber, Id>()
   for id, row in rows {
     invariant every number, owner in owners { owner < id and rows[owner].number == number }
+    invariant owners.size == rows[..id].count(earlier => earlier.number is not none)
 
     number = row.number else continue
     if owners.get(number) is some(first) { fail SharedNumber { number, first, second: id } }
@@ -109,6 +111,34 @@ pub fn Table.apply(edit self, update: Update) -> Change {
       if succeeds and is_table_after(old @rows, base, log) {
         can_follow(base, log, result) and is_table_after(@rows, base, log + [result])
       }
+    }
+  }
+
+  // A charge by number goes to that number's owner, once, and to nobody else.
+  claim if succeeds and update is :increment(:owner(number), amount) {
+    every id, row in old @rows {
+      @rows[id].counter == row.counter + if row.number == number { amount } else { 0 }
+    }
+  }
+
+  // No id is given out again. Someone who has left stays just as they were until they rejoin.
+  claim @rows.size >= old @rows.size
+  claim if succeeds and result is :join(id, _) { id >= old @rows.size }
+  claim every id, row in old @rows {
+    if row.number is none {
+      @rows[id].counter == row.counter
+        and (@rows[id].number is none or (update is :rejoin(:id(named), _) and named == id))
+    }
+  }
+
+  // A number that's given up is free at once, and stays free until an update asks for it.
+  claim if succeeds and update is :leave(who) | :renumber(who, _) {
+    row_of(old @rows, who)?.number is some(freed) and is_free(@rows, freed)
+  }
+
+  claim every number: PhoneNumber {
+    if is_free(old @rows, number) and not is_free(@rows, number) {
+      update is :join(wanted) | :renumber(_, wanted) | :rejoin(_, wanted) and wanted == number
     }
   }
 
