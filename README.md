@@ -42,20 +42,49 @@ A tiny budget and sections of one subscriber show a snapshot at work within a fe
 
 In that snapshot both subscribers have +4411, since the swap fell between the two copies.
 
+## A number changing hands
++4411 passes from subscriber 0 to subscriber 1, and each charge goes to whoever owns it at the time.
+
+    $ ./subtable create hands
+    $ printf '%s\n' 'join +4411' 'join +4422' 'increment +4411 5' 'leave +4411' 'get 0' \
+        'renumber +4422 +4411' 'increment +4411 7' 'get +4411' 'rejoin 0 +4422' |
+        ./subtable apply hands 2>/dev/null
+    ready 0
+    ok 1 subscriber 0
+    ok 2 subscriber 1
+    ok 3
+    ok 4
+    0 left 5
+    ok 5
+    ok 6
+    1 +4411 7
+    ok 7
+    $ ./subtable dump hands
+    0 +4422 5
+    1 +4411 7
+
 ## Commands
 | Command | What it does |
 |-|-|
 | `create FOLDER` | Makes an empty table. `--log-budget` is 64M by default, and at least 360 bytes. `--section-rows` is 1024 |
 | `apply FOLDER` | Recovers, reports that on standard error, prints `ready POSITION`, and answers each line of standard input |
 | `recover FOLDER` | Recovers, makes the result durable and reports the replay. `--details` adds each section and record |
-| `dump FOLDER` | Prints each subscriber's id, number and counter. It changes no file |
+| `dump FOLDER` | Prints each subscriber's id, number or `left`, and counter. It changes no file |
 
 | Request | Reply | If it's refused |
 |-|-|-|
 | `join +NUMBER` | `ok POSITION subscriber ID` | `refused POSITION: REASON` |
 | `increment ID AMOUNT` | `ok POSITION` | `refused POSITION: REASON` |
 | `swap ID ID` | `ok POSITION` | `refused POSITION: REASON` |
-| `get ID` | `ID +NUMBER COUNTER` | `refused: REASON` |
+| `renumber ID +NUMBER` | `ok POSITION` | `refused POSITION: REASON` |
+| `leave ID` | `ok POSITION` | `refused POSITION: REASON` |
+| `rejoin ID +NUMBER` | `ok POSITION` | `refused POSITION: REASON` |
+| `get ID` | `ID +NUMBER COUNTER`, or `ID left COUNTER` | `refused: REASON` |
+
+`renumber` gives a subscriber a number that has no owner, and frees their old one. `leave` frees
+their number, and they keep their id and counter. `rejoin` brings them back, with any number that
+has no owner. Wherever a request takes an id, `+NUMBER` may stand for whoever owns that number just
+before the line. NOTES.md lists the reasons for a refusal, in order.
 
 Every whole line takes the next position, even a blank or malformed one, unless its first word is
 `get`. A line of more than 1,024 bytes, counting its ending, takes one whatever it holds, and is
@@ -98,8 +127,10 @@ A `get` among the skipped lines isn't asked again, and a refusal's reason can't 
   as its newest section, it's synced and renamed, and only then are the segments before it deleted.
 - Deleted segments and the replaced snapshot are kept open, and freed about a megabyte at a time.
 - A swap's record has the number that each side ends up with, so either half can be applied alone.
+- An owner is found in a hash index, and the log has their id. So replay never has to know who owned
+  a number, and the index is built again only from the finished table.
 
-On a 4-core virtual machine with a fast disk, ten million subscribers took 700 MB of memory and
+On a 4-core virtual machine with a fast disk, ten million subscribers took 720 MB of memory and
 about a second to recover. `slow/waits.py ./subtable` measures how long a batch of 500 updates waits
 for its replies. On that machine:
 
@@ -110,9 +141,11 @@ for its replies. On that machine:
 | Joins, up to ten million | 64M | 0.2 ms | 160 ms |
 
 ## Limits
-- **One pause isn't spread out.** The index of numbers doubles whenever the table reaches a power of
-  two, and updates wait for that. It took 25 to 40 ms at 2.1 million subscribers, 50 to 75 ms at 4.2
-  and 105 to 160 ms at 8.4. No limit is set on how long an update may wait.
+- **One pause isn't spread out.** The index of numbers doubles whenever the count of numbers in use
+  first reaches a power of two, and updates wait for that. It took 25 to 40 ms at 2.1 million, 50 to
+  75 ms at 4.2 and 105 to 160 ms at 8.4. No limit is set on how long an update may wait.
+- **Those who have left keep their rows,** in memory and in each snapshot. So every `join` makes the
+  table larger, where a `rejoin` doesn't.
 - **The file `committed` isn't synced,** which saves a second sync in each commit. Damage to the end
   of the log is reported only as far as the position in that file, and a power failure can leave it
   behind or spoil it. Damage past it is then taken for a torn end, and dropped with all that
@@ -125,7 +158,13 @@ what's on the disk after a crash.
 **Proved, for every input:**
 - The table refuses an update just for the reasons in NOTES.md, and is then unchanged. An accepted
   one changes it as was asked, and is added to the log. So the live table is always what the logged
-  changes make of the recovered one, in order.
+  changes make of the recovered one, in order. Which reason a refusal gives is only tested.
+- Looking up a number finds the subscriber who owns it, and fails only if nobody does. An accepted
+  charge by number is added once to that owner's counter and to no other, and is logged by their id.
+- A `join` never gets an id that has been used. Someone who has left keeps their counter, and has no
+  number until they rejoin.
+- A number that's given up by `leave` or `renumber` is free at once, and a free number stays free
+  until an update asks for it.
 - A line that should take a position takes just the next one, whether it's made or refused, and no
   other line takes any. A refused line changes no subscriber. Telling which lines should, and that
   the reply gives that position, are only tested.
@@ -137,8 +176,8 @@ what's on the disk after a crash.
   start.
 - Given such a snapshot and the changes since its start, replay doesn't turn them down, and gives
   exactly the table that all the changes produce in order, across any restarts. So no increment is
-  repeated and no swap is half done. This assumes that the files give back that snapshot and those
-  changes.
+  repeated, no swap is half done and no freed number comes back. This assumes that the files give
+  back that snapshot and those changes.
 - A log record decodes to the change that was encoded, and a section's bytes to its position and
   rows. Where they go in the files, and the snapshot's header and checksums, are only tested.
 - No number has two owners, in the live table or a recovered one.
@@ -167,11 +206,12 @@ what's on the disk after a crash.
 **Also only tested:** that no position that was answered is lost or repeated after a crash, even in
 a table that was just copied, however it's named; resuming by position, and the script for it;
 telling a torn end from damage; that the files' layout doesn't change; permissions; parsing; the
-wording of replies; and the report. The tests compare with a plain model, simulate kills, power
-failures and a failing disk at each file operation, damage each file, run two commands at once, kill
-the built program at random, and run a million subscribers through it. No test limits how long an
-update waits: those times were measured by hand.
+wording of replies; the report; and that memory and the files don't grow as numbers change hands.
+The tests compare with a plain model, simulate kills, power failures and a failing disk at each file
+operation, damage each file, run two commands at once, kill the built program at random, and run a
+million subscribers through it. No test limits how long an update waits: those times were measured
+by hand.
 
 **Checked at each recovery:** every checksum, that the log has no gap and reaches both the last
-position known to be committed and the snapshot's newest section, and that each number has one
-owner.
+position known to be committed and the snapshot's newest section, that no change is replayed on
+someone who had left, unless it's their `rejoin`, and that each number has one owner.
