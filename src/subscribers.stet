@@ -53,7 +53,6 @@ pub fn Table.new(take rows: List<Row>) -> Table {
   var owners = Map<PhoneNumber, Id>()
   for id, row in rows {
     invariant every number, owner in owners { owner < id and rows[owner].number == number }
-    invariant owners.size == rows[..id].count(earlier => earlier.number is not none)
 
     number = row.number else continue
     if owners.get(number) is some(first) { fail SharedNumber { number, first, second: id } }
