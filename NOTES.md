@@ -1,14 +1,18 @@
 # Notes
 
 ## Open questions
-None.
+- Should a `move` be able to reach someone who has left? A late charge may well be theirs. It's
+  refused with `that subscriber has left`, as rule 11 and "today's reasons" ask, so they have to
+  rejoin first.
+- Has recovery "nothing to do" for a move of 0? It goes by position, as for an increment of 0: the
+  move is `already there` only if both its subscribers were copied after it.
 
 ## Rules that must always hold
 1. A position that a client has been told, in `ready`, `ok` or `refused`, is never lost or given out
    again, whether the program is killed or the power fails, and however the folder was named.
 2. Recovery gives exactly the table that the committed updates produce in order. Nobody is counted
-   twice for one increment.
-3. A swap is never left half done.
+   twice for one increment or move.
+3. A swap or a move is never left half done.
 4. No number ever has two owners, and one that was freed is still free after recovery, unless a
    later update took it.
 5. Log records are deleted only after a complete, durable snapshot makes them unnecessary.
@@ -22,6 +26,8 @@ None.
     and whenever the program crashes.
 11. An id is never given to anyone else. While someone has left, they own no number and their
     counter doesn't change.
+12. What one counter loses by a move, the other gains, and no third counter changes.
+13. No counter goes below 0.
 
 ## Other rules
 - A subscriber has one counter. `leave` and `renumber` free their number for the very next line.
@@ -35,19 +41,24 @@ None.
 - Ids count from 0 in the order of joining, and a `join` always makes a new one. A counter starts at
   0, and stays with its subscriber when they swap, renumber, leave or rejoin.
 - A number is `+` and 1 to 15 digits, of which the first isn't 0. An amount is 0 or more.
+  Only a `move` takes `all` for one, in lower case. If FROM's counter is 0, that moves 0.
 - A request is refused for the first of these that applies:
   1. The line is malformed, or else a word is, from left to right. In place of an id, a word that
      begins with `+` is judged as a number, and any other that's malformed is `no such subscriber`.
   2. For each subscriber named, from left to right: there's no such id, or the number has no owner.
      Then they have left, unless it's a `get` or a `rejoin`, or it's a `rejoin` and they haven't.
-  3. The number to be given has an owner, even the same subscriber. A swap names one subscriber
-     twice, in whatever ways. An increment would take a counter past 2^63 − 1.
-- The log and `--details` name subscribers by id, however the request did.
-- The report has a line `renumbers:`, `leaves:` or `rejoins:` only if the log has such a record. Its
-  `snapshot:` and `section` lines include those who have left. `verified:` doesn't, and is followed
-  by `former subscribers: N` if there are any.
+  3. The number to be given has an owner, even the same subscriber. A swap or a move names one
+     subscriber twice, in whatever ways.
+  4. A move is for more than FROM's counter holds.
+  5. An increment or a move would take a counter past 2^63 − 1.
+- The log and `--details` name subscribers by id, and give a move's amount in digits, however the
+  request did.
+- A move is reported as `applied` even if the snapshot lacked just one of its sides.
+- The report has a line `renumbers:`, `leaves:`, `rejoins:` or `moves:`, in that order, only if the
+  log has such a record. Its `snapshot:` and `section` lines include those who have left.
+  `verified:` doesn't, and is followed by `former subscribers: N` if there are any.
 - Tables from earlier builds open as they are. Those builds can't be relied on to read one that has
-  since had a `renumber`, a `leave` or a `rejoin`.
+  since had a `renumber`, a `leave`, a `rejoin` or a `move`.
 - Every line gets one reply, in order. A blank line is refused, and so is a last line with no line
   ending, since it may have been cut short.
 - A line that's too long is answered only once its ending arrives.
