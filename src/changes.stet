@@ -20,6 +20,7 @@ pub data Row { number: PhoneNumber?, counter: Count }
 // that is: the other side's section may have been copied later, when it no longer had the number.
 pub data Half { id: Id, number: PhoneNumber }
 
+// A move has the amount that was moved, since `from` may have been copied when it held another.
 // A refusal changes no subscriber. It's logged so that it keeps its position.
 pub type Change =
   | join(id: Id, number: PhoneNumber)
@@ -28,6 +29,7 @@ pub type Change =
   | renumber(id: Id, number: PhoneNumber)
   | leave(id: Id)
   | rejoin(id: Id, number: PhoneNumber)
+  | move(from: Id, to: Id, amount: Count)
   | refusal
 
 // The rest of this file defines the table that `changes` produce, one after another, from `base`.
@@ -58,6 +60,8 @@ pub spec fn counter_after(base: [Row], changes: [Change], id: Int) -> Int {
   match last {
     :join(joined, _) if joined == id => 0
     :increment(counted, amount) if counted == id => before + amount
+    :move(from, _, amount) if from == id => before - amount
+    :move(_, to, amount) if to == id => before + amount
     else => before
   }
 }
@@ -85,6 +89,11 @@ pub spec fn can_follow(base: [Row], changes: [Change], next: Change) -> Bool {
       has_number_after(base, changes, first.id) and has_number_after(base, changes, second.id)
     :renumber(id, _) | :leave(id) => has_number_after(base, changes, id)
     :rejoin(id, _) => id < size_after(base, changes) and number_after(base, changes, id) is none
+    :move(from, to, amount) => from != to
+      and has_number_after(base, changes, from)
+      and has_number_after(base, changes, to)
+      and counter_after(base, changes, from) >= amount
+      and counter_after(base, changes, to) + amount <= max_count
     :refusal => true
   }
 }

@@ -12,6 +12,7 @@ const refusal_kind: u32 = 4
 const renumber_kind: u32 = 5
 const leave_kind: u32 = 6
 const rejoin_kind: u32 = 7
+const move_kind: u32 = 8
 const checksum_at = 36
 
 pub type Record = [u8; record_bytes]
@@ -26,6 +27,7 @@ pub fn encode(change: Change, position: Position) -> Record {
     :renumber(id, number) => with_fields(renumber_kind, id, number, 0, 0)
     :leave(id) => with_fields(leave_kind, id, 0, 0, 0)
     :rejoin(id, number) => with_fields(rejoin_kind, id, number, 0, 0)
+    :move(from, to, amount) => with_fields(move_kind, from, to, amount, 0)
     :refusal => with_fields(refusal_kind, 0, 0, 0, 0)
   }
 
@@ -55,6 +57,10 @@ pub fn decode(record: [u8], position: Position) -> Change? {
   if kind == renumber_kind { return :renumber(id, try PhoneNumber.of(value)) }
   if kind == leave_kind { return :leave(id) }
   if kind == rejoin_kind { return :rejoin(id, try PhoneNumber.of(value)) }
+  if kind == move_kind {
+    return :move(id, try Id.of(value), try Count.of(record.load_le64(20)))
+  }
+
   if kind == refusal_kind { return :refusal }
   if kind != swap_kind { return none }
   :swap(

@@ -11,6 +11,8 @@ test "the layout on disk stays as it is" {
     == "0600000002000000000000000000000000000000000000000000000000000000000000000e8f969f"
   expect codec.hex(encode(:rejoin(2, 0x105), 7))
     == "070000000200000000000000050100000000000000000000000000000000000000000000dee12181"
+  expect codec.hex(encode(:move(2, 3, 0x105), 7))
+    == "080000000200000000000000030000000000000005010000000000000000000000000000e0d00e34"
 }
 
 test "a damaged bit is noticed" (change: Change, position: Position, at: u8, bit: u8) {

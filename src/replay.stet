@@ -1,7 +1,7 @@
 // Turns a snapshot whose sections were copied at different times into the table at the log's end.
 import ./changes {
-  Change, Id, Position, Row, is_possible, never_shrinks, is_row_after, is_table_after, max_count,
-  size_after,
+  Change, Count, Id, Position, Row, is_possible, never_shrinks, is_row_after, is_table_after,
+  max_count, size_after,
 }
 
 pub type SectionRows = Int where 1 <= it <= 1 << 56  // As many as a list can hold.
@@ -17,6 +17,7 @@ pub data Image {
 } where rows.size <= copied_at.size * section_rows
 
 // What the replay did with a change. A refusal leaves it nothing to do, and so is already there.
+// Only a swap's halves are told apart: a move is applied if either of its sides was missing.
 pub type Outcome = applied | already_there | first_half_applied | second_half_applied
 
 pub data Replayed { rows: List<Row>, outcomes: List<Outcome> }
@@ -98,11 +99,7 @@ fn apply_missing(
     }
     :increment(id, amount) => {
       if position <= image.position_of(id) { return :already_there }
-      if not has_number(rows, id) or amount > max_count - rows[id].counter {
-        fail Misfit { position }
-      }
-
-      rows[id].counter += amount
+      add_to_counter(edit rows, id, amount, position)
       :applied
     }
     :swap(first, second) => {
@@ -135,8 +132,27 @@ fn apply_missing(
       rows[id].number = number
       :applied
     }
+    :move(from, to, amount) => {
+      if from == to { fail Misfit { position } }
+      lacks_debit = position > image.position_of(from)
+      lacks_credit = position > image.position_of(to)
+
+      // A side that has its half already may hold anything by now, or have left.
+      if lacks_debit {
+        if not has_number(rows, from) or amount > rows[from].counter { fail Misfit { position } }
+        rows[from].counter -= amount
+      }
+
+      if lacks_credit { add_to_counter(edit rows, to, amount, position) }
+      if lacks_debit or lacks_credit { :applied } else { :already_there }
+    }
     :refusal => :already_there
   }
+}
+
+fn add_to_counter(edit rows: [Row], id: Id, amount: Count, position: Position) {
+  if not has_number(rows, id) or amount > max_count - rows[id].counter { fail Misfit { position } }
+  rows[id].counter += amount
 }
 
 fn has_number(rows: [Row], id: Id) -> Bool { id < rows.size and rows[id].number is not none }

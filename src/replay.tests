@@ -48,6 +48,9 @@ test "a change that can't follow from the snapshot is reported" {
     Change.renumber(2, 300),
     Change.leave(2),
     Change.rejoin(each(1, 2), 300),
+    Change.move(each(1, 2), 1, 0),
+    Change.move(1, 2, 0),
+    Change.move(1, 0, 6),
   )
   expect replay(image_of([10, 10], [(100, 0), (200, 5)]), [change]) fails Misfit { position: 11 }
 }
@@ -67,10 +70,46 @@ test "someone who was copied while they had left is brought back, and then charg
 
 test "a change to someone who has left is reported" {
   left = each(0, 1)
-  change = each(Change.increment(left, 1), exchange, Change.renumber(left, 300), Change.leave(left))
+  change = each(
+    Change.increment(left, 1),
+    exchange,
+    Change.renumber(left, 300),
+    Change.leave(left),
+    Change.move(1, 0, 1),
+  )
   expect replay(image_of([10, 10], [(100, 0), (200, 5)]), [:leave(left), change]) fails Misfit {
     position: 12,
   }
+}
+
+test "each side of a move is made once, whichever was copied first" {
+  (has_debit, has_credit) = (each(false, true), each(false, true))
+  image = image_of(
+    [if has_debit { 11 } else { 10 }, if has_credit { 11 } else { 10 }],
+    [(100, if has_debit { 2 } else { 9 }), (200, if has_credit { 8 } else { 1 })],
+  )
+  replayed = replay(image, [:move(0, 1, 7)])
+  expect replayed.rows == rows_of([(100, 2), (200, 8)])
+  expect replayed.outcomes == [if has_debit and has_credit { :already_there } else { :applied }]
+}
+
+test "a move is completed even though its other side was empty or full, and had left, when copied" {
+  emptied = image_of([12, 10], [(none, 0), (200, 0)])
+  expect replay(emptied, [:move(0, 1, 7), :leave(0)]).rows == rows_of([(none, 0), (200, 7)])
+
+  filled = image_of([10, 12], [(100, 7), (none, max_count)])
+  expect replay(filled, [:move(0, 1, 7), :leave(1)]).rows == rows_of([(100, 0), (none, max_count)])
+}
+
+test "a move of 0 is applied if the snapshot is from before it, as an increment of 0 is" {
+  log: [Change] = [:move(0, 1, 0), :move(0, 1, 0), :increment(0, 0)]
+  expect replay(image_of([11, 11], [(100, 0), (200, 0)]), log).outcomes
+    == [:already_there, :applied, :applied]
+}
+
+test "a move that would overflow a counter is reported" {
+  image = image_of([10, 10], [(100, 1), (200, max_count)])
+  expect replay(image, [:move(0, 1, 1)]) fails Misfit { position: 11 }
 }
 
 type Few = Int where 0 <= it < 7

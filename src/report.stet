@@ -7,7 +7,7 @@ data Tally { applied: Int = 0, half_applied: Int = 0, already_there: Int = 0 }
 
 pub fn summary(recovered: Recovery) -> Text {
   var joins = Tally {}, increments = Tally {}, swaps = Tally {}, refusals = Tally {}
-  var renumbers = Tally {}, leaves = Tally {}, rejoins = Tally {}
+  var renumbers = Tally {}, leaves = Tally {}, rejoins = Tally {}, moves = Tally {}
   for at, change in recovered.log.changes {
     edit tally = match change {
       :join(_, _) => joins
@@ -16,6 +16,7 @@ pub fn summary(recovered: Recovery) -> Text {
       :renumber(_, _) => renumbers
       :leave(_) => leaves
       :rejoin(_, _) => rejoins
+      :move(_, _, _) => moves
       :refusal => refusals
     }
 
@@ -32,6 +33,7 @@ pub fn summary(recovered: Recovery) -> Text {
   occasional_lines = renumbers.line_if_any("renumbers")
     + leaves.line_if_any("leaves")
     + rejoins.line_if_any("rejoins")
+    + moves.line_if_any("moves")
     + count_line_if_any("refusals", refusals.already_there)
   current = recovered.live.current_count()
   former_line = count_line_if_any("former subscribers", recovered.live.rows.size - current)
@@ -91,6 +93,7 @@ fn describe_record(position: Position, change: Change, outcome: Outcome) -> Text
     :renumber(id, number) => "renumber {id} +{number}"
     :leave(id) => "leave {id}"
     :rejoin(id, number) => "rejoin {id} +{number}"
+    :move(from, to, amount) => "move {from} {to} {amount}"
     :refusal => return "record {position}: refused"
   }
 

@@ -69,3 +69,20 @@ test "those who have left are counted apart from those who are verified, with co
     "recovered to position 2001",
   ]
 }
+
+test "moves are counted and listed, and come between the rejoins and the refusals" {
+  folder = io.Folder.open_or_create("d")
+  store.create(folder, Settings { budget: Budget { bytes: 1 << 20 }, section_rows: 1 })
+  var log = store.repair(folder, recovery.recover(folder))
+  earlier: [Change] = [:join(0, 11), :join(1, 22), :leave(1), :rejoin(1, 22), :increment(1, 5000)]
+  for change in earlier + [Change.refusal, Change.move(1, 0, 2700)] { log.add(change) }
+  log.commit()
+
+  recovered = recovery.recover(folder)
+  expect summary(recovered).lines()[6..9]
+    == ["rejoins: 1 applied, 0 already there", "moves: 1 applied, 0 already there", "refusals: 1"]
+
+  var listed = List<u8>()
+  details(recovered, line => listed.extend(line))
+  expect listed.ends_with("\nrecord 7 (move 1 0 2700): applied\n")
+}
