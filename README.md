@@ -79,12 +79,15 @@ In that snapshot both subscribers have +4411, since the swap fell between the tw
 | `renumber ID +NUMBER` | `ok POSITION` | `refused POSITION: REASON` |
 | `leave ID` | `ok POSITION` | `refused POSITION: REASON` |
 | `rejoin ID +NUMBER` | `ok POSITION` | `refused POSITION: REASON` |
+| `move FROM TO AMOUNT` | `ok POSITION moved AMOUNT` | `refused POSITION: REASON` |
 | `get ID` | `ID +NUMBER COUNTER`, or `ID left COUNTER` | `refused: REASON` |
 
 `renumber` gives a subscriber a number that has no owner, and frees their old one. `leave` frees
 their number, and they keep their id and counter. `rejoin` brings them back, with any number that
-has no owner. Wherever a request takes an id, `+NUMBER` may stand for whoever owns that number just
-before the line. NOTES.md lists the reasons for a refusal, in order.
+has no owner. `move` takes AMOUNT off the counter of the subscriber with the id FROM, and adds it to
+TO's. Its AMOUNT may be `all`, for whatever FROM's counter holds, and the reply gives it in digits.
+Wherever a request takes an id, `+NUMBER` may stand for whoever owns that number just before the
+line. NOTES.md lists the reasons for a refusal, in order.
 
 Every whole line takes the next position, even a blank or malformed one, unless its first word is
 `get`. A line of more than 1,024 bytes, counting its ending, takes one whatever it holds, and is

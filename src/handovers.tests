@@ -8,7 +8,7 @@ const bad_number = "a number is + and 1 to 15 digits, of which the first isn't 0
 
 const expected_request =
   "expected join NUMBER, increment ID AMOUNT, swap ID ID, renumber ID NUMBER, leave ID, "
-    + "rejoin ID NUMBER or get ID"
+    + "rejoin ID NUMBER, move ID ID AMOUNT or get ID"
 
 // Each exchange is a request and its reply.
 fn expect_replies(ready: Int, exit_code: Int, exchanges: [(Text, Text)]) {

@@ -23,7 +23,7 @@ fn stopped(exit_code: Int, message: Str) -> CommandResult {
 
 const expected_request =
   "expected join NUMBER, increment ID AMOUNT, swap ID ID, renumber ID NUMBER, leave ID, "
-    + "rejoin ID NUMBER or get ID"
+    + "rejoin ID NUMBER, move ID ID AMOUNT or get ID"
 
 const in_use = stopped(2, "the table is in use by another command")
 

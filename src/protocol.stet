@@ -1,6 +1,6 @@
 // The lines that `apply` reads, and the lines that it answers with.
 import ./changes { Change, Count, Id, PhoneNumber, Position, Row }
-import ./subscribers { Update, Who }
+import ./subscribers { Amount, Update, Who }
 
 pub const max_line_bytes = 1024  // That counts its ending.
 
@@ -8,7 +8,7 @@ pub type Request = update(Update) | get(Who)
 
 const expected_request =
   "expected join NUMBER, increment ID AMOUNT, swap ID ID, renumber ID NUMBER, leave ID, "
-    + "rejoin ID NUMBER or get ID"
+    + "rejoin ID NUMBER, move ID ID AMOUNT or get ID"
 
 pub table BadLine | message: Str {
   unknown_request | expected_request
@@ -41,6 +41,8 @@ pub fn parse(line: [u8]) -> Request {
     ["renumber", who, number] => :update(:renumber(parse_who(who), parse_number(number)))
     ["leave", who] => :update(:leave(parse_who(who)))
     ["rejoin", who, number] => :update(:rejoin(parse_who(who), parse_number(number)))
+    ["move", from, to, amount] =>
+      :update(:move(parse_who(from), parse_who(to), parse_amount_or_all(amount)))
     else => fail BadLine.unknown_request
   }
 }
@@ -64,9 +66,14 @@ fn parse_id(word: [u8]) -> Id {
 
 fn parse_amount(word: [u8]) -> Count { word.parse_digits(10) else fail BadLine.bad_amount }
 
+fn parse_amount_or_all(word: [u8]) -> Amount {
+  if word == "all" { :all } else { :exactly(parse_amount(word)) }
+}
+
 pub fn add_acknowledgment(edit out: Text, change: Change, position: Position) {
   out.add("ok {position}")
   if change is :join(id, _) { out.add(" subscriber {id}") }
+  if change is :move(_, _, amount) { out.add(" moved {amount}") }
   out.push('\n')
 }
 

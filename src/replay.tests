@@ -121,6 +121,7 @@ type Step =
   | renumber(Few, Few)
   | leave(Few)
   | rejoin(Few, Few)
+  | move(Few, Few, Few?)  // With no amount, it moves all.
   | copy_section
 
 type Small = Int where 1 <= it <= 3
@@ -132,7 +133,7 @@ test "wherever the copies fall, replay gives the live table" (
   early: Small,
   steps: List<Step>,
 ) {
-  var live = Table.new(rows_of([(1, 0), (2, 0), (3, 0), (4, 0)])), log = List<Change>()
+  var live = Table.new(rows_of([(1, 0), (2, 3), (3, 6), (4, 9)])), log = List<Change>()
   for _ in 1..early { log.push(live.apply(:join(live.rows.size + 1))) }
   total = live.rows.size
   var rows = List<Row>(), copied_at = List<Position>()
@@ -144,6 +145,8 @@ test "wherever the copies fall, replay gives the live table" (
       :renumber(id, n) => :renumber(:id(id), n + 1)
       :leave(id) => :leave(:id(id))
       :rejoin(id, n) => :rejoin(:id(id), n + 1)
+      :move(from, to, some(amount)) => :move(:id(from), :id(to), :exactly(amount))
+      :move(from, to, none) => :move(:id(from), :id(to), :all)
       :copy_section => none
     }
 

@@ -7,7 +7,7 @@ with scenarios
 
 const expected_request =
   "expected join NUMBER, increment ID AMOUNT, swap ID ID, renumber ID NUMBER, leave ID, "
-    + "rejoin ID NUMBER or get ID"
+    + "rejoin ID NUMBER, move ID ID AMOUNT or get ID"
 
 type Line =
   | join

@@ -31,6 +31,7 @@ type Step =
   | renumber(Name, Few)
   | leave(Name)
   | rejoin(Name, Few)
+  | move(Name, Name, Few?)  // With no amount, it moves all.
   | restart
 
 fn who_is(name: Name) -> Who {
@@ -63,6 +64,14 @@ fn model_step(edit model: Model, update: Update) {
       id = find_in(model, who)
       model[id].0 = none
     }
+    :move(first, second, wanted) => {
+      (from, to) = (find_in(model, first), find_in(model, second))
+      amount = if wanted is :exactly(count) { count } else { model[from].1 }
+      if from == to { fail Refusal.move_to_self }
+      if model[from].1 < amount { fail Refusal.counter_too_small }
+      model[to].1 = model[to].1.checked_add(amount) else fail Refusal.counter_full
+      model[from].1 -= amount
+    }
   }
 }
 
@@ -94,7 +103,8 @@ test "after every commit, recovery gives the model's table and the log is within
 ) {
   budget_bytes = 360 * segment_records
   create(open_folder(), Settings { budget: Budget { bytes: budget_bytes }, section_rows })
-  all_steps = List.filled_by(5, n => Step.join(n)) + steps
+  charges = List.filled_by(5, n => Step.increment(:id(n), 2 * n))  // So there's something to move.
+  all_steps = List.filled_by(5, n => Step.join(n)) + charges + steps
   var model: Model = [], position = 0
   for run in all_steps.split_where(step => step is :restart) {
     folder = open_folder()
@@ -107,6 +117,8 @@ test "after every commit, recovery gives the model's table and the log is within
         :renumber(name, n) => :renumber(who_is(name), 100 + n)
         :leave(name) => :leave(who_is(name))
         :rejoin(name, n) => :rejoin(who_is(name), 100 + n)
+        :move(from, to, some(amount)) => :move(who_is(from), who_is(to), :exactly(amount))
+        :move(from, to, none) => :move(who_is(from), who_is(to), :all)
         :restart => panic("a run ends at a restart")
       }
 

@@ -6,6 +6,9 @@ import ./changes {
 // How a request names a subscriber: by id, or as whoever owns a number just then.
 pub type Who = id(Id) | owner(PhoneNumber)
 
+// How much a move takes: so much, or whatever the counter holds just then.
+pub type Amount = exactly(Count) | all
+
 // What a client asks for. The table turns it into a Change, which is what the log keeps. That names
 // subscribers by id alone, since a number may have another owner in the snapshot.
 pub type Update =
@@ -15,6 +18,7 @@ pub type Update =
   | renumber(Who, PhoneNumber)
   | leave(Who)
   | rejoin(Who, PhoneNumber)
+  | move(from: Who, to: Who, Amount)
 
 pub table Refusal    | message: Str {
   number_taken       | "that number already has an owner"
@@ -24,6 +28,8 @@ pub table Refusal    | message: Str {
   has_not_left       | "that subscriber hasn't left"
   counter_full       | "the counter would overflow"
   same_subscriber    | "a swap needs two different subscribers"
+  move_to_self       | "a move needs two different subscribers"
+  counter_too_small  | "the counter is too small"
 }
 
 pub data SharedNumber { number: PhoneNumber, first: Id, second: Id }
@@ -98,6 +104,13 @@ pub fn Table.apply(edit self, update: Update) -> Change {
     :renumber(who, number) => is_current(old @rows, who) and is_free(old @rows, number)
     :leave(who) => is_current(old @rows, who)
     :rejoin(who, number) => is_former(old @rows, who) and is_free(old @rows, number)
+    :move(from, to, amount) => row_of(old @rows, from) is some(giver)
+      and row_of(old @rows, to) is some(taker)
+      and giver.number is not none
+      and taker.number is not none
+      and id_of(old @rows, from) != id_of(old @rows, to)
+      and count_of(amount, giver) <= giver.counter
+      and taker.counter + count_of(amount, giver) <= max_count
   }
 
   claim if fails { @rows == old @rows }
@@ -189,6 +202,21 @@ pub fn Table.apply(edit self, update: Update) -> Change {
       @owners[number] = id
       :rejoin(id, number)
     }
+    :move(giver, taker, wanted) => {
+      (from, _) = @find_current(giver)
+      (to, _) = @find_current(taker)
+      if from == to { fail Refusal.move_to_self }
+      amount = match wanted {
+        :exactly(count) => count
+        :all => @rows[from].counter
+      }
+
+      if amount > @rows[from].counter { fail Refusal.counter_too_small }
+      if amount > max_count - @rows[to].counter { fail Refusal.counter_full }
+      @rows[from].counter -= amount
+      @rows[to].counter += amount
+      :move(from, to, amount)
+    }
   }
 }
 
@@ -201,6 +229,10 @@ spec fn id_of(rows: [Row], who: Who) -> Int? {
 }
 
 spec fn row_of(rows: [Row], who: Who) -> Row? { rows.get(try id_of(rows, who)) }
+
+spec fn count_of(amount: Amount, giver: Row) -> Int {
+  if amount is :exactly(count) { count } else { giver.counter }
+}
 
 spec fn is_current(rows: [Row], who: Who) -> Bool {
   row_of(rows, who) is some(row) and row.number is not none
@@ -229,5 +261,9 @@ pub spec fn is_change_for(change: Change, update: Update, rows: [Row]) -> Bool {
     :leave(who) => change is :leave(id) and id_of(rows, who) == id
     :rejoin(who, number) =>
       change is :rejoin(id, given) and id_of(rows, who) == id and given == number
+    :move(giver, taker, amount) => change is :move(from, to, moved)
+      and id_of(rows, giver) == from
+      and id_of(rows, taker) == to
+      and moved == count_of(amount, rows[from])
   }
 }

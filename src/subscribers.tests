@@ -96,3 +96,30 @@ test "a number stands for whoever owns it just then, and the change names them b
   expect live.apply(:swap(:id(0), :owner(100))) fails Refusal.same_subscriber
   expect live.rows == [Row { number: 100, counter: 6 }, Row { number: none, counter: 2 }]
 }
+
+test "a move takes from one counter and adds to another, and the change has ids and an amount" {
+  var live = two_subscribers()
+  expect live.apply(:move(:owner(100), :id(1), :exactly(2))) == :move(0, 1, 2)
+  expect live.rows == [Row { number: 100, counter: 3 }, Row { number: 200, counter: 2 }]
+  expect live.apply(:move(:id(0), :owner(200), each<Amount>(:all, :exactly(3)))) == :move(0, 1, 3)
+  expect live.apply(:move(:id(0), :id(1), each<Amount>(:all, :exactly(0)))) == :move(0, 1, 0)
+  expect live.rows == [Row { number: 100, counter: 0 }, Row { number: 200, counter: 5 }]
+}
+
+test "a move is refused for the first reason that applies, and changes nothing" {
+  rows: List<Row> = [
+    Row { number: 100, counter: 5 },
+    Row { number: 200, counter: max_count - 4 },
+    Row { number: none, counter: 9 },
+  ]
+  var live = Table.new(rows)
+  amount = each<Amount>(:exactly(0), :exactly(max_count), :all)
+  expect live.apply(:move(:id(3), :id(2), amount)) fails Refusal.unknown_subscriber
+  expect live.apply(:move(:owner(300), :id(3), amount)) fails Refusal.no_owner
+  expect live.apply(:move(:id(2), :id(each(0..4)), amount)) fails Refusal.has_left
+  expect live.apply(:move(:id(0), :id(2), amount)) fails Refusal.has_left
+  expect live.apply(:move(:id(0), :owner(100), amount)) fails Refusal.move_to_self
+  expect live.apply(:move(:id(0), :id(1), :exactly(6))) fails Refusal.counter_too_small
+  expect live.apply(:move(:id(0), :id(1), :all)) fails Refusal.counter_full
+  expect live.rows == rows
+}
