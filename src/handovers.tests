@@ -6,12 +6,12 @@ with scenarios
 
 const bad_number = "a number is + and 1 to 15 digits, of which the first isn't 0"
 
-const expected_request =
+pub const expected_request =
   "expected join NUMBER, increment ID AMOUNT, swap ID ID, renumber ID NUMBER, leave ID, "
     + "rejoin ID NUMBER, move ID ID AMOUNT or get ID"
 
 // Each exchange is a request and its reply.
-fn expect_replies(ready: Int, exit_code: Int, exchanges: [(Text, Text)]) {
+pub fn expect_replies(ready: Int, exit_code: Int, exchanges: [(Text, Text)]) {
   ran = run_command("apply t", input: exchanges.map(((request, _)) => "{request}\n").join(""))
   expect ran.stdout == "ready {ready}\n" + exchanges.map(((_, reply)) => "{reply}\n").join("")
   expect ran.exit_code == exit_code
