@@ -161,7 +161,7 @@ fn with_full_lap(scene: fn()) {
   })
 }
 
-fn send(lines: [Text]) -> CommandResult {
+pub fn send(lines: [Text]) -> CommandResult {
   run_command("apply t", input: lines.map(line => "{line}\n").join(""))
 }
 

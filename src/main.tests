@@ -351,12 +351,15 @@ const saved_files: List<(Text, Text)> = [
   ("committed", "07000000000000008eb77176"),
 ]
 
+fn write_saved_files(folder: Str) {
+  for (name, hex) in saved_files {
+    write_file("{folder}/{name}", codec.from_hex(hex) else panic("the sample isn't hex"))
+  }
+}
+
 test "the layout of every file stays as it is" {
   scenarios.run(main, autostart: false, () => {
-    for (name, hex) in saved_files {
-      write_file("saved/{name}", codec.from_hex(hex) else panic("the sample isn't hex"))
-    }
-
+    write_saved_files("saved")
     expect run_command("dump saved") == CommandResult { stdout: "0 +22 15\n1 +11 7\n2 +33 0\n" }
 
     _ = run_command("create t --log-budget 360 --section-rows 1")
@@ -372,16 +375,22 @@ test "the layout of every file stays as it is" {
 
 test "a table that an earlier build left in a crash takes the new updates" {
   scenarios.run(main, autostart: false, () => {
-    for (name, hex) in saved_files {
-      write_file("t/{name}", codec.from_hex(hex) else panic("the sample isn't hex"))
-    }
-
+    write_saved_files("t")
     write_file("t/log.000000000008", "torn")
     write_file("t/snapshot.partial", "SUBSNAP1")
     requests =
       "leave +22\nrenumber +11 +22\nrejoin 0 +11\nleave +33\n" + "increment +22 1\n".repeat(8)
     expect run_command("apply t", input: requests).exit_code == 0
     expect run_command("dump t") == CommandResult { stdout: "0 +11 15\n1 +22 15\n2 left 0\n" }
+  })
+}
+
+test "a table from an earlier build takes moves" {
+  scenarios.run(main, autostart: false, () => {
+    write_saved_files("t")
+    expect run_command("apply t", input: "move +22 2 all\nmove 1 0 3\n").stdout
+      == "ready 7\nok 8 moved 15\nok 9 moved 3\n"
+    expect run_command("dump t") == CommandResult { stdout: "0 +22 3\n1 +11 4\n2 +33 15\n" }
   })
 }
 
