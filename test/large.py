@@ -1,5 +1,6 @@
 #!/usr/bin/env python3
-"""Runs a million subscribers and two million updates through the built program, then refusals.
+"""Runs a million subscribers and two million updates through the built program, then refusals
+and moves.
 
 The log goes round its 16 MiB budget several times. Pass another number of subscribers to time that.
 """
@@ -20,6 +21,10 @@ def timed(*arguments, stdin=None, exit_code=0):
     assert ran.returncode == exit_code, ran.stderr
     print(f"{arguments[0]} took {time.monotonic() - began:.2f} s")
     return ran.stdout.decode()
+
+
+def dump_of(numbers, counters):
+    return "".join(f"{n} +{numbers[n]} {counters[n]}\n" for n in range(SUBSCRIBERS))
 
 
 def check_table(position, rows):
@@ -46,7 +51,7 @@ def main():
     with open("requests") as requests:
         assert timed("apply", "t", stdin=requests).endswith(f"\nok {3 * SUBSCRIBERS}\n")
 
-    expected = "".join(f"{n} +{numbers[n]} {counters[n]}\n" for n in range(SUBSCRIBERS))
+    expected = dump_of(numbers, counters)
     check_table(3 * SUBSCRIBERS, expected)
 
     with open("requests", "w") as requests:
@@ -55,6 +60,18 @@ def main():
         replies = timed("apply", "t", stdin=requests, exit_code=1)
     assert replies.count("\nrefused ") == 2 * SUBSCRIBERS
     check_table(5 * SUBSCRIBERS, expected)
+
+    with open("requests", "w") as requests:
+        for giver in range(SUBSCRIBERS):
+            taker = (giver + rng.randrange(1, SUBSCRIBERS)) % SUBSCRIBERS
+            amount = counters[giver] if giver % 2 else counters[giver] // 3
+            requests.write(f"move +{numbers[giver]} {taker} {'all' if giver % 2 else amount}\n")
+            counters[giver] -= amount
+            counters[taker] += amount
+    with open("requests") as requests:
+        replies = timed("apply", "t", stdin=requests)
+    assert replies.endswith(f"\nok {6 * SUBSCRIBERS} moved {amount}\n")
+    check_table(6 * SUBSCRIBERS, dump_of(numbers, counters))
 
 
 main()
