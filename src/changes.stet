@@ -109,6 +109,14 @@ pub proof fn never_shrinks(base: [Row], changes: [Change], done: Int) {
   }
 }
 
+// A row's type only guards against a counter below 0. This shows that no history leads to one.
+pub proof fn never_below_zero(base: [Row], changes: [Change]) {
+  require is_possible(base, changes)
+  claim every id: Id { counter_after(base, changes, id) >= 0 }
+
+  if not changes.is_empty() { never_below_zero(base, changes[..changes.size - 1]) }
+}
+
 // It makes no difference whether later changes are made to the table that earlier ones produced, or
 // all are made from the start.
 pub proof fn carries_on(base: [Row], earlier: [Change], middle: [Row], later: [Change]) {

@@ -133,6 +133,23 @@ pub fn Table.apply(edit self, update: Update) -> Change {
     }
   }
 
+  // What one counter loses by a move, the other gains. No third counter changes, nor any number.
+  claim if succeeds and result is :move(from, to, amount) {
+    @rows.size == old @rows.size
+      and @rows[from].counter == old @rows[from].counter - amount
+      and @rows[to].counter == old @rows[to].counter + amount
+      and every id, row in old @rows {
+        @rows[id].number == row.number and (id == from or id == to or @rows[id] == row)
+      }
+  }
+
+  // A move neither makes nor loses anything, and `all` leaves nothing behind.
+  claim if update is :move(_, _, _) {
+    @rows.sum(row => row.counter) == (old @rows).sum(row => row.counter)
+  }
+
+  claim if succeeds and update is :move(from, _, :all) { row_of(@rows, from)?.counter == 0 }
+
   // No id is given out again. Someone who has left stays just as they were until they rejoin.
   claim @rows.size >= old @rows.size
   claim if succeeds and result is :join(id, _) { id >= old @rows.size }
