@@ -63,6 +63,22 @@ In that snapshot both subscribers have +4411, since the swap fell between the tw
     0 +4422 5
     1 +4411 7
 
+## Moving a wrong charge
+A call of subscriber 0's is reported after their number has passed to subscriber 1.
+
+    $ ./subtable create late
+    $ printf '%s\n' 'join +4411' 'renumber 0 +4499' 'join +4411' 'increment +4411 60' \
+        'move +4411 0 60' | ./subtable apply late 2>/dev/null
+    ready 0
+    ok 1 subscriber 0
+    ok 2
+    ok 3 subscriber 1
+    ok 4
+    ok 5 moved 60
+    $ ./subtable dump late
+    0 +4499 60
+    1 +4411 0
+
 ## Commands
 | Command | What it does |
 |-|-|
@@ -130,6 +146,7 @@ A `get` among the skipped lines isn't asked again, and a refusal's reason can't 
   as its newest section, it's synced and renamed, and only then are the segments before it deleted.
 - Deleted segments and the replaced snapshot are kept open, and freed about a megabyte at a time.
 - A swap's record has the number that each side ends up with, so either half can be applied alone.
+  So can either side of a move, whose record has the amount that was moved, even for `all`.
 - An owner is found in a hash index, and the log has their id. So replay never has to know who owned
   a number, and the index is built again only from the finished table.
 
@@ -164,6 +181,10 @@ what's on the disk after a crash.
   changes make of the recovered one, in order. Which reason a refusal gives is only tested.
 - Looking up a number finds the subscriber who owns it, and fails only if nobody does. An accepted
   charge by number is added once to that owner's counter and to no other, and is logged by their id.
+- What one counter loses by a move, the other gains: the amount that was asked for, or for `all`,
+  the whole of FROM's counter. No third counter changes, and nor does any number. That the reply
+  gives that amount is only tested.
+- No run of accepted updates takes a counter below 0.
 - A `join` never gets an id that has been used. Someone who has left keeps their counter, and has no
   number until they rejoin.
 - A number that's given up by `leave` or `renumber` is free at once, and a free number stays free
@@ -178,9 +199,9 @@ what's on the disk after a crash.
   published only if every row in it is true in that way, and it has everyone who had joined by its
   start.
 - Given such a snapshot and the changes since its start, replay doesn't turn them down, and gives
-  exactly the table that all the changes produce in order, across any restarts. So no increment is
-  repeated, no swap is half done and no freed number comes back. This assumes that the files give
-  back that snapshot and those changes.
+  exactly the table that all the changes produce in order, across any restarts. So no increment or
+  move is repeated, no swap or move is half done and no freed number comes back. This assumes that
+  the files give back that snapshot and those changes.
 - A log record decodes to the change that was encoded, and a section's bytes to its position and
   rows. Where they go in the files, and the snapshot's header and checksums, are only tested.
 - No number has two owners, in the live table or a recovered one.
@@ -217,4 +238,5 @@ by hand.
 
 **Checked at each recovery:** every checksum, that the log has no gap and reaches both the last
 position known to be committed and the snapshot's newest section, that no change is replayed on
-someone who had left, unless it's their `rejoin`, and that each number has one owner.
+someone who had left, unless it's their `rejoin`, that each move names two subscribers, that no
+counter is taken below 0 or past its limit, and that each number has one owner.
