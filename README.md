@@ -172,71 +172,88 @@ for its replies. On that machine:
   follows, even positions that were answered. That takes both faults at once.
 
 ## What's proved, and what's tested
-The proofs are about values in memory and the order of calls. They stop at the files: none says
-what's on the disk after a crash.
+The proofs cover the table in memory, and the order in which the program writes, syncs and deletes.
+None says what's on the disk after a crash. They also leave out two jobs that most of the rules below
+rely on, and which are only tested:
+- **Lines and replies:** splitting the input into lines, working out what each asks, passing that to
+  the table, and what the reply says, including its position, amount or reason.
+- **Files:** that the right bytes go to the right place in the right file, and are read back.
 
-**Proved, for every input:**
-- The table refuses an update just for the reasons in NOTES.md, and is then unchanged. An accepted
-  one changes it as was asked, and is added to the log. So the live table is always what the logged
-  changes make of the recovered one, in order. Which reason a refusal gives is only tested.
-- Looking up a number finds the subscriber who owns it, and fails only if nobody does. An accepted
-  charge by number is added once to that owner's counter and to no other, and is logged by their id.
+### Proved, for every input
+**Updates**
+- The table refuses an update just when one of the reasons in NOTES.md applies, and is then
+  unchanged. Otherwise it makes the change that was asked for, and adds it to the log. So the table
+  is always the result of the logged changes, in order.
+- No number has two owners. Looking one up finds its owner, and fails only if it has none.
+- An accepted charge by number is added once to that owner's counter and to no other, and is logged
+  by their id.
 - What one counter loses by a move, the other gains: the amount that was asked for, or for `all`,
-  the whole of FROM's counter. No third counter changes, and nor does any number. That the reply
-  gives that amount is only tested.
-- No run of accepted updates takes a counter below 0.
+  the whole of FROM's counter. No third counter changes, and nor does any number.
+- No counter goes below 0.
 - A `join` never gets an id that has been used. Someone who has left keeps their counter, and has no
   number until they rejoin.
 - A number that's given up by `leave` or `renumber` is free at once, and a free number stays free
   until an update asks for it.
-- A line that should take a position takes just the next one, whether it's made or refused, and no
-  other line takes any. A refused line changes no subscriber. Telling which lines should, and that
-  the reply gives that position, are only tested.
-- A whole line is refused as too long just when it has more than 1,024 bytes, and no more input than
-  that is kept from one read to the next. The memory that's used was measured by hand: under 1 MB
-  for a line of 1 GB.
-- Each section is given the live rows, with the position at which they stand. A snapshot is
-  published only if every row in it is true in that way, and it has everyone who had joined by its
-  start.
-- Given such a snapshot and the changes since its start, replay doesn't turn them down, and gives
-  exactly the table that all the changes produce in order, across any restarts. So no increment or
-  move is repeated, no swap or move is half done and no freed number comes back. This assumes that
-  the files give back that snapshot and those changes.
-- A log record decodes to the change that was encoded, and a section's bytes to its position and
-  rows. Where they go in the files, and the snapshot's header and checksums, are only tested.
-- No number has two owners, in the live table or a recovered one.
-- Replies are written only after a commit, and a commit writes the bytes that are waiting and then
-  syncs that file. That those are the new records, and that each position in a reply has one, is
-  only tested.
-- A snapshot is published only when all its sections have been copied, it has been synced and it
-  isn't ahead of the committed log. Recovery never accepts one that's ahead of the log it has read.
-- A segment is deleted only if it ends at or before the start of a snapshot that was just published,
-  or was read at startup and synced along with its folder. Finding segments by their names, and the
-  copy that recovery puts in place of a torn one, are only tested.
-- The records that the log keeps, and a spare segment, fit in the budget, and pacing always leaves
-  room for the next update or refusal. The files' sizes are only tested.
-- `apply` catches up with the snapshot's pace before it's ready. After that, an update waits for at
-  most its even share of sections, rounded up, where a snapshot is shared among about one update for
-  every 90 bytes of the budget. This counts sections, and says nothing of time.
-- The snapshot that's replaced is kept open, so that it isn't freed at once. Neither it nor a
-  deleted segment is cut down while it has another name. How fast they're freed is only tested.
-- No command changes a table's files before it has taken an exclusive lock, and `dump` changes none.
-  The table is read only once it's locked, and every file is reached through an open folder, never
-  by the folder's name. That the lock is kept to the end, and keeps other commands out, is only
-  tested.
-- `create` makes the call that may advise `chmod 700` only if it found no folder, or has locked it
-  and checked that it's empty. That check is only tested.
 
-**Also only tested:** that no position that was answered is lost or repeated after a crash, even in
-a table that was just copied, however it's named; resuming by position, and the script for it;
-telling a torn end from damage; that the files' layout doesn't change; permissions; parsing; the
-wording of replies; the report; and that memory and the files don't grow as numbers change hands.
+**Positions and replies**
+- A line that should take a position takes just the next one, even if it's refused. No other line
+  takes any. Telling which lines should is only tested.
+- A refused line changes no subscriber.
+- Replies are sent only after a commit, which writes to the log and then syncs it. That the commit
+  holds a record for each position in those replies is only tested.
+- A line is refused as too long just when it has more than 1,024 bytes. For a line that arrives in
+  pieces, that's only tested, but it's proved that at most 1,024 bytes are kept between reads.
+
+**Snapshots and recovery**
+- A snapshot replaces the last one only when it's complete: it has everyone who had joined by its
+  start, and each section has its rows as they stood at the position that it notes. That the snapshot
+  and the log up to its newest section are both synced first is only tested.
+- Given such a snapshot and the changes since its start, replay succeeds, and gives exactly the table
+  that all the changes produce in order, across any restarts. So no increment or move is repeated, no
+  swap or move is half done and no freed number comes back.
+- Encoding a log record or a section, and then decoding it, gives back the same values. The
+  snapshot's header and checksums are only tested.
+- A log segment is deleted only if the snapshot has every change in it. After a restart, that
+  snapshot is synced first. Replacing a torn segment with a copy is only tested.
+
+**The budget and waiting**
+- The log's records, and a spare segment, fit in the budget, and there's always room for the next
+  update or refusal. The files' sizes are only tested.
+- `apply` catches up on the snapshot before it prints `ready`. After that, each update or refusal
+  copies at most an even share of the sections, rounded up. A snapshot is shared among about one
+  update for every 90 bytes of the budget.
+
+  This doesn't limit a reply's wait. Lines that arrive together are answered together, after all
+  their shares, and with a small budget those can add up to several snapshots.
+- A snapshot that's replaced is kept open, so that it can be freed gradually. How fast it's freed is
+  only tested. Freeing it or a deleted segment never shortens a file that has another hard link.
+
+**Sharing a folder**
+- A command reads a table only after locking its folder, and changes it only after locking it
+  exclusively. `dump` changes no file. That the lock is kept to the end, and keeps other commands
+  out, is only tested.
+- Files are reached through the folder once it's open, and never by the folder's name.
+- `create` checks that an existing folder is empty before it can advise `chmod 700`. The check itself
+  is only tested.
+
+### Checked at each recovery
+Recovery reports damage, and serves nothing, unless:
+- the snapshot's checksums are right, as are those of the log records that it replays
+- the log has no gap, and reaches both the snapshot's newest section and the last position known to
+  be committed (see Limits)
+- no change is replayed on someone who had left, other than their `rejoin`
+- each move names two subscribers, and no counter is taken below 0 or past its limit
+- each number has one owner.
+
+### Also only tested
+- No position that was answered is lost or repeated after a crash, even in a table that was just
+  copied, however it's named.
+- Resuming by position, and the script for it.
+- Telling a torn end of the log from damage.
+- The report, permissions, and that the files' layout doesn't change.
+- Memory and the files don't grow as numbers change hands.
+
 The tests compare with a plain model, simulate kills, power failures and a failing disk at each file
 operation, damage each file, run two commands at once, kill the built program at random, and run a
-million subscribers through it. No test limits how long an update waits: those times were measured
-by hand.
-
-**Checked at each recovery:** every checksum, that the log has no gap and reaches both the last
-position known to be committed and the snapshot's newest section, that no change is replayed on
-someone who had left, unless it's their `rejoin`, that each move names two subscribers, that no
-counter is taken below 0 or past its limit, and that each number has one owner.
+million subscribers through it. No test limits how long an update waits. Those times were measured by
+hand, as was the memory for a line of 1 GB, which is under 1 MB.
