@@ -1,5 +1,7 @@
 #!/usr/bin/env python3
-"""Runs README.md's script for resuming, after a run that stops at each line of an odd file."""
+"""Runs README.md's script for resuming: after a run that stops at each line of an odd file, and
+with arguments that it has to refuse.
+"""
 import os
 import pathlib
 import subprocess
@@ -41,22 +43,53 @@ def begin(folder, lines):
     return subtable("apply", folder, requests=b"".join(lines)).splitlines()[1:]
 
 
-def main():
-    os.symlink(os.environ["PROGRAM"], "subtable")
-    pathlib.Path("resume.sh").write_text(SCRIPT)
-    pathlib.Path("requests").write_bytes(b"".join(LINES))
+def resume(*arguments, piped=b""):
+    return subprocess.run(["sh", "resume.sh", *arguments], input=piped, capture_output=True)
+
+
+def expect_refusal(folder, *arguments, piped=b""):
+    """The script has to send nothing, say why and exit with 2."""
+    before = subtable("recover", folder, "--details")
+    ran = resume(*arguments, piped=piped)
+    assert (ran.returncode, ran.stdout) == (2, b""), ran
+    assert ran.stderr.splitlines()[-1].startswith(b"resume.sh: "), ran
+    assert subtable("recover", folder, "--details") == before, ran
+
+
+def check_each_stop():
     replies = begin("whole", LINES)
     recovered = subtable("recover", "whole", "--details")
 
     for sent in range(len(LINES) + 1):
         folder = f"t{sent}"
         begin(folder, LINES[:sent])
-        resumed = subprocess.run(["sh", "resume.sh", folder, "requests", "2"], capture_output=True)
+        resumed = resume(folder, "requests", "2")
         answers = resumed.stdout.splitlines()[1:]
         assert len(answers) >= len(LINES) - sent, (sent, resumed)
         assert answers == replies[-len(answers):], (sent, answers)
         assert subtable("recover", folder, "--details") == recovered, sent
         assert subtable("dump", folder) == b"0 +1 7\n", sent
+
+
+def check_slips():
+    """Four charges were begun at position 3, and the run stopped after the first."""
+    charges = [b"increment 0 %d\n" % amount for amount in (10, 100, 1000, 10000)]
+    pathlib.Path("charges").write_bytes(b"".join(charges))
+    begin("slips", [b"increment 0 5\n", charges[0]])
+
+    expect_refusal("slips", "slips", "charges")
+    expect_refusal("slips", "slips", "/dev/stdin", "3", piped=b"".join(charges))
+    expect_refusal("slips", "slips", "charges", "5")
+    assert resume("slips", "charges", "3").returncode == 0
+    assert subtable("dump", "slips") == b"0 +1 11115\n"
+
+
+def main():
+    os.symlink(os.environ["PROGRAM"], "subtable")
+    pathlib.Path("resume.sh").write_text(SCRIPT)
+    pathlib.Path("requests").write_bytes(b"".join(LINES))
+    check_each_stop()
+    check_slips()
 
 
 main()
