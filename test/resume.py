@@ -2,8 +2,10 @@
 """Runs README.md's script for resuming: after a run that stops at each line of an odd file, and
 with arguments that it has to refuse.
 """
+import itertools
 import os
 import pathlib
+import re
 import subprocess
 
 README = (pathlib.Path(__file__).resolve().parent.parent / "README.md").read_text()
@@ -44,7 +46,8 @@ def begin(folder, lines):
 
 
 def resume(*arguments, piped=b""):
-    return subprocess.run(["sh", "resume.sh", *arguments], input=piped, capture_output=True)
+    command = ["sh", "resume.sh", *arguments]
+    return subprocess.run(command, input=piped, capture_output=True, timeout=30)
 
 
 def expect_refusal(folder, *arguments, piped=b""):
@@ -84,12 +87,57 @@ def check_slips():
     assert subtable("dump", "slips") == b"0 +1 11115\n"
 
 
+def check_each_start():
+    """Tries every P on short files. The program itself says which of their lines take a position."""
+    position = 5
+    for count, ending in itertools.product(range(5), [b"", b"get 0", b"join +9", b"a" * 2000]):
+        lines = LINES[:count] + [ending]
+        pathlib.Path("short").write_bytes(b"".join(lines))
+        replies = begin(f"replies{count}-{len(ending)}", lines)
+        taking = [n for n, reply in enumerate(replies) if re.match(rb"(ok|refused) \d", reply)]
+
+        for start in range(position + 3):
+            folder = f"start{count}-{len(ending)}-{start}"
+            begin(folder, [b"\n"] * (position - 2))
+            done = position - start
+            if not 0 <= done <= len(taking):
+                expect_refusal(folder, folder, "short", str(start))
+                continue
+
+            skipped = taking[done - 1] + 1 if done else 0
+            resumed = resume(folder, "short", str(start))
+            assert len(resumed.stdout.splitlines()[1:]) == len(replies) - skipped, resumed
+            assert subtable("apply", folder) == b"ready %d\n" % (start + len(taking)), resumed
+
+
+def check_bad_arguments():
+    """The table is at position 8, and any P from 0 to 8 would fit the file."""
+    begin("bad", [b"\n"] * 6)
+    good = ["bad", "requests", "8"]
+    for arguments in [[], good[:1], good[:2], good + [""], good + ["8"]]:
+        expect_refusal("bad", *arguments)
+
+    misspelled = ["", "00", "08", "010", "0x8", "+8", "-0", " 8", "8 ", "8\n", "8.0", "4+4", "P", "８"]
+    for start in misspelled + [str(2**bits + 8) for bits in (31, 32, 63, 64, 200)]:
+        expect_refusal("bad", "bad", "requests", start)
+
+    os.mkfifo("fifo")
+    os.symlink("missing", "dangling")
+    pathlib.Path("unreadable").touch(0o200)
+    files = ["", "-", "missing", "dangling", ".", "fifo", "/dev/null", "/dev/stdin", "unreadable"]
+    for file in files:
+        if file != "unreadable" or not os.access(file, os.R_OK):  # Root can read anything.
+            expect_refusal("bad", "bad", file, "8")
+
+
 def main():
     os.symlink(os.environ["PROGRAM"], "subtable")
     pathlib.Path("resume.sh").write_text(SCRIPT)
     pathlib.Path("requests").write_bytes(b"".join(LINES))
     check_each_stop()
     check_slips()
+    check_each_start()
+    check_bad_arguments()
 
 
 main()
