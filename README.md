@@ -125,15 +125,38 @@ the file was first begun, however many crashes there have been since.
 
 ```sh
 set -e
+export LC_ALL=C
+refuse() { echo "resume.sh: $1" >&2; exit 2; }
+
+[ $# -eq 3 ] || refuse "usage: sh resume.sh FOLDER FILE P"
 folder=$1 file=$2 begun_at=$3
+case $begun_at in
+  '' | *[!0-9]* | 0?*) refuse "P must be written as ready prints it" ;;
+esac
+[ -f "$file" ] && [ -r "$file" ] || refuse "FILE must be a regular file that you can read"
+
 ready=$(./subtable apply "$folder" < /dev/null)
-skip=$(LC_ALL=C awk -v left=$((${ready#ready } - begun_at)) '
-  left == 0 { exit }
+position=${ready#ready }
+[ "$begun_at" -le "$position" ] || refuse "the table is at $position, which is before P"
+
+whole_lines=$(wc -l < "$file")
+skip=$(awk -v left=$((position - begun_at)) -v whole_lines="$whole_lines" '
+  left == 0 || NR > whole_lines { exit }
   { skip++ }
   length($0) + 1 > 1024 || !/^[ \t\r\f]*get([ \t\r\f]|$)/ { left-- }
-  END { print skip + 0 }' < "$file")
+  END { if (left > 0) exit 1; printf "%.0f", skip }' < "$file") ||
+  refuse "the table is at $position, which is further past P than FILE could take it"
 tail -n +$((skip + 1)) < "$file" | ./subtable apply "$folder"
 ```
+
+The script sends nothing, says why and exits with 2 if:
+- it isn't given exactly three arguments
+- P isn't written as `ready` prints it, in digits with no leading 0
+- the file isn't a readable regular file. A pipe won't do, since it's read more than once
+- the table is before P, or is further past P than the file has lines that take a position.
+
+**A wrong P that fits goes unnoticed.** If it's too low, lines are skipped, and if it's too high,
+lines are sent twice.
 
 A `get` among the skipped lines isn't asked again, and a refusal's reason can't be had again.
 
