@@ -1,5 +1,8 @@
 #!/usr/bin/env python3
-"""Has README.md's script for resuming pass a runaway line, which has to take just seconds."""
+"""Has README.md's script for resuming pass a runaway line, wherever in the file that stands.
+
+It has to take just seconds, and no more memory for a line of 200 MB than for one of 1 MB.
+"""
 import os
 import pathlib
 import subprocess
@@ -7,25 +10,47 @@ import subprocess
 README = (pathlib.Path(__file__).resolve().parent.parent / "README.md").read_text()
 SCRIPT = README.split("```sh\n")[1].split("```")[0]
 MAX_SECONDS = 30
+CHARGE = b"\nincrement 0 5\n"
+
+# The file has a join, a run of these two bytes, and this ending. With the table at this position,
+# the script has to give this exit code and these replies.
+CASES = [
+    (b"a ", CHARGE, 2, 0, b"ready 2\nok 3\n"),
+    (b"  ", b"get 0" + CHARGE, 2, 0, b"ready 2\nok 3\n"),
+    (b"\0\xff", CHARGE, 1, 1, b"ready 1\nrefused 2: the line is too long\nok 3\n"),
+    (b"aa", b"", 1, 1, b"ready 1\nrefused: the input ended in the middle of this line\n"),
+    (b"aa", b"", 2, 2, b""),
+]
 
 
-def subtable(*arguments, stdin=subprocess.DEVNULL):
-    return subprocess.run(["./subtable", *arguments], stdin=stdin, capture_output=True).stdout
+def subtable(*arguments, requests=b""):
+    subprocess.run(["./subtable", *arguments], input=requests, capture_output=True)
+
+
+def resume(folder, position):
+    """Returns the exit code, the replies, and the most kilobytes that any of its programs took."""
+    subtable("create", folder)
+    subtable("apply", folder, requests=b"join +1\n" + b"\n" * (position - 1))
+    command = ["timeout", str(MAX_SECONDS), "sh", "resume.sh", folder, "requests", "0"]
+    with subprocess.Popen(command, stdout=subprocess.PIPE, stderr=subprocess.DEVNULL) as process:
+        replies = process.stdout.read()
+        _, status, usage = os.wait4(process.pid, 0)
+    return os.waitstatus_to_exitcode(status), replies, usage.ru_maxrss
 
 
 def main():
     os.symlink(os.environ["PROGRAM"], "subtable")
     pathlib.Path("resume.sh").write_text(SCRIPT)
-    pathlib.Path("requests").write_bytes(b"join +1\n" + b"a " * 100_000_000 + b"\n")
-    subtable("create", "t")
-    with open("requests", "rb") as requests:
-        subtable("apply", "t", stdin=requests)
-    with open("requests", "ab") as requests:
-        requests.write(b"increment 0 5\n")
+    for number, (filler, ending, position, *expected) in enumerate(CASES):
+        peaks = []
+        for megabytes in (1, 200):
+            with open("requests", "wb") as requests:
+                requests.writelines([b"join +1\n", *[filler * 500_000] * megabytes, ending])
+            *outcome, peak = resume(f"t{number}-{megabytes}", position)
+            assert outcome == expected, (number, megabytes, outcome)
+            peaks.append(peak)
 
-    command = ["timeout", str(MAX_SECONDS), "sh", "resume.sh", "t", "requests", "0"]
-    resumed = subprocess.run(command, capture_output=True)
-    assert (resumed.returncode, resumed.stdout) == (0, b"ready 2\nok 3\n"), resumed
+        assert peaks[1] - peaks[0] < 5_000, (number, peaks)
 
 
 main()
