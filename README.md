@@ -138,13 +138,15 @@ esac
 ready=$(./subtable apply "$folder" < /dev/null)
 position=${ready#ready }
 [ "$begun_at" -le "$position" ] || refuse "the table is at $position, which is before P"
-
+dealt_with=$((position - begun_at))
 whole_lines=$(wc -l < "$file")
-skip=$(awk -v left=$((position - begun_at)) -v whole_lines="$whole_lines" '
+
+# awk holds a whole line, so cut passes on just enough of one to show that it's too long.
+skip=$(cut -b 1-1024 < "$file" | awk -v left="$dealt_with" -v whole_lines="$whole_lines" '
   left == 0 || NR > whole_lines { exit }
   { skip++ }
   length($0) + 1 > 1024 || !/^[ \t\r\f]*get([ \t\r\f]|$)/ { left-- }
-  END { if (left > 0) exit 1; printf "%.0f", skip }' < "$file") ||
+  END { if (left > 0) exit 1; printf "%.0f", skip }') ||
   refuse "the table is at $position, which is further past P than FILE could take it"
 tail -n +$((skip + 1)) < "$file" | ./subtable apply "$folder"
 ```
