@@ -237,6 +237,28 @@ test "a link that a table was named by outlasts a power failure too" {
   })
 }
 
+// Like ln -sfn, this leaves the change of the link unsynced.
+fn repoint(link: Path, target: Path) {
+  file_details.make_symlink(target, "{link}.new")
+  io.rename("{link}.new", link, durable: false)
+}
+
+test "a position isn't given out again when a link in the middle of the name was just repointed" {
+  with_busy_table(() => {
+    copy_table("old/t")
+    copy_table("new/t")
+    io.make_folders("srv")
+    file_details.make_symlink("../old", "srv/current")
+    io.sync_tree(".")
+
+    repoint("srv/current", "../new")
+    expect run_command("apply srv/current/t", input: "increment 2 16\n").stdout
+      == "ready 9\nok 10\n"
+    power_loss()
+    expect run_command("apply srv/current/t", input: "get 2\n").stdout == "ready 10\n2 +11 20\n"
+  })
+}
+
 test "a table can be used below a folder that its user may pass through, but not read" {
   scenarios.run(main.main, autostart: false, () => {
     expect run_command("create top/deep/t").exit_code == 0
