@@ -259,6 +259,32 @@ test "a position isn't given out again when a link in the middle of the name was
   })
 }
 
+test "whichever part of a name isn't on the disk yet, each command makes the name last" {
+  set_time_limit(120s)
+  scenarios.run(main.main, autostart: false, () => {
+    folders: List<Path> = ["a/b", "c/d", "e", "real/t"]
+    for folder in folders { io.make_private_folders(folder) }
+    file_details.make_symlink("../../c", "a/b/first")
+    file_details.make_symlink("/here/e", "c/d/second")
+    file_details.make_symlink("../real/t", "e/third")
+    command = each("create", "apply", "recover")
+    if command != "create" { expect run_command("create real/t").exit_code == 0 }
+    io.sync_tree(".")
+
+    name = each(
+      "a/b/first/d/second/third",
+      "./a//b/first/./d/second/third/",
+      "a/b/first/d/second/third/.",
+      "/here/a/b/first/d/second/third",
+      "../here/a/b/first/d/second/third",
+    )
+    unsettle_name(each<Path>("a", "a/b", "a/b/first", "c/d", "c/d/second", "e/third"))
+    expect run_command("{command} {name}").exit_code == 0
+    power_loss()
+    expect run_command("dump {name}") == CommandResult {}
+  })
+}
+
 test "a table can be used below a folder that its user may pass through, but not read" {
   scenarios.run(main.main, autostart: false, () => {
     expect run_command("create top/deep/t").exit_code == 0
