@@ -9,7 +9,9 @@
 
 ## Rules that must always hold
 1. A position that a client has been told, in `ready`, `ok` or `refused`, is never lost or given out
-   again, whether the program is killed or the power fails, and however the folder was named.
+   again, whether the program is killed or the power fails, and however the folder was named. The
+   limit is a link that was just repointed, if it's reached only through another link, or the name
+   has a `..` after another part. Run `sync` on the folder that holds such a link before `apply`.
 2. Recovery gives exactly the table that the committed updates produce in order. Nobody is counted
    twice for one increment or move.
 3. A swap or a move is never left half done.
@@ -71,10 +73,10 @@
   won't do for a copy, since the last segment and `committed` are written in place.
 - A command keeps to the folder that it locked, even if that's moved and another takes its name. The
   folder may be reached by a symbolic link, but the files in it can't be links.
-- `create`, `apply` and `recover` begin by syncing the folder's name as it was given, and every
-  folder on its real path. `apply` and `recover` then sync the table's files, so a table that was
-  just copied or moved is safe to use. A folder above it that can't be synced, as when the user may
-  not read it, is passed over.
+- `create`, `apply` and `recover` begin by syncing each part of the folder's name as it was given,
+  within rule 1's limit, and every folder on its real path. `apply` and `recover` then sync the
+  table's files, so a table that was just copied or moved is safe to use. A folder above it that
+  can't be synced, as when the user may not read it, is passed over.
 - A folder with log segments and no snapshot is a damaged table.
 - Deleted segments give their space back over the next commits, at least as fast as the log grows,
   or else when `apply` ends.

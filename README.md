@@ -195,6 +195,13 @@ for its replies. On that machine:
   of the log is reported only as far as the position in that file, and a power failure can leave it
   behind or spoil it. Damage past it is then taken for a torn end, and dropped with all that
   follows, even positions that were answered. That takes both faults at once.
+- **Some links are out of the program's reach.** It syncs each link in the name that it's given, as
+  `current` is in `srv/current/t`. But its access ends with that name and the table's real path. So
+  it can't sync a link that's reached only through another link, or through the working folder, or
+  one in a name that has a `..` after another part, such as `srv/current/../new/t`. A power failure
+  can turn such a link back to the old table, which then gives out answered positions again. **After
+  repointing one, sync the folder that holds it,** as in `ln -sfn ../new srv/current && sync srv`,
+  before the next `apply`.
 
 ## What's proved, and what's tested
 The proofs cover the table in memory, and the order in which the program writes, syncs and deletes.
@@ -272,7 +279,7 @@ Recovery reports damage, and serves nothing, unless:
 
 ### Also only tested
 - No position that was answered is lost or repeated after a crash, even in a table that was just
-  copied, however it's named.
+  copied, or is named by a link that was just repointed (see Limits).
 - Resuming by position, and the script for it.
 - Telling a torn end of the log from damage.
 - The report, permissions, and that the files' layout doesn't change.

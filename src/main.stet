@@ -143,20 +143,37 @@ fn lock(path: Path, shared: Bool) -> Locked {
   Locked { folder, held }
 }
 
-// Makes the name durable as it was given, and then each part of the real one. That's elsewhere if
-// the folder was given as `.` or by a link.
+// Makes each part of the name durable as it was given, and then each part of the real one. That's
+// elsewhere if the folder was given as `.` or by a link. The limits don't reach the links in
+// between, which another link leads to.
 fn sync_name(path: Path) {
   claim never uses files except [files.read, io.sync_parent]
 
   io.sync_parent(path)
 
-  // Check can't trace this path, and warns. But it's the argument's own, and the limits allow a
-  // sync of each folder on the way there.
+  // Check can't trace these paths, and warns. But they're the argument's own, and the limits allow
+  // a sync of each folder on the way there.
+  for leading in leading_parts(path.display()) { io.sync_parent(system.any_path(leading)) }
   var real = system.any_path(io.real_path(path))
   loop {
     io.sync_parent(real)
     real = real.parent() else return
   }
+}
+
+// For a/b/c, these are a and a/b. There are none if a `..` comes after a name, since the limits
+// then deny a sync of any folder that's off the real path.
+fn leading_parts(name: Str) -> List<Text> {
+  var parts = List<Text>(), so_far = ""
+  for part in name.split('/') {
+    if part == ".." and not parts.is_empty() { return [] }
+    so_far.add(part)
+    if part is not ("" | "." | "..") { parts.push(so_far) }
+    so_far.push('/')
+  }
+
+  _ = parts.pop()
+  parts
 }
 
 fn lock_table(path: Path, shared: Bool = false) -> Locked {

@@ -445,3 +445,10 @@ test "a command that can't start says why" {
     expect run_command("--help").stdout.contains("usage")
   })
 }
+
+test "a name's leading parts leave out dots, and there are none if it turns back" {
+  expect leading_parts("a/b/c") == ["a", "a/b"]
+  expect leading_parts("/a//b/./c/.") == ["/a", "/a//b"]
+  expect leading_parts("./../../a/b/") == ["./../../a"]
+  expect leading_parts(each("a", ".", "..", "/", "a/b/../c", "a/b/c/..")) == []
+}

@@ -60,6 +60,19 @@ mkdir -m 755 empty
 expect_exit 0 "$PROGRAM" create empty
 expect_text err 'chmod 700'
 
+# The limits bind only the built program, which passes over a sync that they deny, and says so on
+# standard error. So that has to be empty.
+odd=$(printf 'caf\351')
+mkdir -p srv/deep "$odd" real
+ln -s "../../$odd" srv/deep/first
+ln -s ../real "$odd/second"
+expect_exit 0 "$PROGRAM" create srv/deep/first/second/t
+for name in srv/deep/first/second/t ./srv//deep/first/./second/t/. "$PWD/$odd/second/t/" \
+    "../${PWD##*/}/srv/deep/first/second/t" srv/deep/../../real/t "$odd/second/../real/t"; do
+  expect_exit 0 "$PROGRAM" recover "$name"
+  diff /dev/null err
+done
+
 rm t/log.*
 expect_exit 3 "$PROGRAM" dump t
 expect_text err 'log record 1 is missing'
