@@ -317,6 +317,26 @@ test "a table that has lost its snapshot is reported as damaged" {
   })
 }
 
+const lacks_mark = stopped(3, "the table is damaged: the file `committed` is missing")
+
+test "a copy of just a new table's snapshot isn't taken for an empty table" {
+  with_table(() => {
+    _ = run_command("apply t", input: "join +1\njoin +2\nincrement 0 5\n")
+    write_file("copy/snapshot", io.read("t/snapshot"))
+    expect run_command("{each("recover", "apply", "dump")} copy") == lacks_mark
+    expect io.list_names("copy") == ["snapshot"]
+  })
+}
+
+test "nor does a copy that lacks the mark and the last segment pass for the whole table" {
+  with_table(() => {
+    _ = run_command("apply t", input: "join +1\njoin +2\nincrement 0 5\n")
+    remove_file("t/committed")
+    remove_file("t/log.000000000003")
+    expect run_command("{each("recover", "apply", "dump")} t") == lacks_mark
+  })
+}
+
 test "damage is still reported after recovery has met a mark that's too long" {
   with_table(() => {
     write_file("t/committed", "longer than any mark")
