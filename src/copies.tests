@@ -1,0 +1,57 @@
+// The real main on folders that were put together by hand from a table's files.
+import io
+import server/scenarios { CommandResult, run_command, write_file }
+import ./main
+
+with scenarios
+
+type Files = List<(Text, List<u8>)>
+
+fn files_in(folder: Str) -> Files {
+  io.list_names("./{folder}").map(name => (name, io.read("./{folder}/{name}")))
+}
+
+// Brings a table to the position, with charges of this amount. A segment is 2 records, and a lap 8.
+fn fill(folder: Str, position: Size, amount: Int) {
+  lines = List.filled_by(position, n => if n < 2 {
+    "join +{n + 1}\n"
+  } else {
+    "increment {n % 2} {amount}\n"
+  })
+
+  expect run_command("apply {folder}", input: lines.join("")).exit_code == 0
+}
+
+fn create(folder: Str) {
+  expect run_command("create {folder} --log-budget 720 --section-rows 1").exit_code == 0
+}
+
+// Each command has to report damage and change nothing, or else the table has to be `original`.
+fn expect_whole_or_damaged(folder: Str, original: Str) {
+  files = files_in(folder)
+  dumped = run_command("dump {folder}")
+  if dumped.exit_code == 3 {
+    for command in ["recover", "apply"] {
+      expect run_command("{command} {folder}", input: "join +9\n") == dumped
+    }
+
+    expect dumped.stdout == "" and files_in(folder) == files
+  } else {
+    expect dumped == run_command("dump {original}")
+    expect run_command("apply {folder}").stdout == run_command("apply {original}").stdout
+    expect run_command("dump {folder}") == dumped
+  }
+}
+
+test "whichever files a copy lacks beside the snapshot, it's the whole table or it's damaged" {
+  set_time_limit(120s)
+  scenarios.run(main.main, autostart: false, () => {
+    create("t")
+    fill("t", each(0, 3, 6, 13), 5)
+    for (name, bytes) in files_in("t") {
+      if name == "snapshot" or each(true, false) { write_file("copy/{name}", bytes) }
+    }
+
+    expect_whole_or_damaged("copy", "t")
+  })
+}
