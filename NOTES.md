@@ -21,7 +21,8 @@
 6. The log never outgrows its budget, even if every line is refused.
 7. Updates don't wait for a whole save: the snapshot is spread evenly between them.
 8. A client that resumes by position has each of its lines dealt with exactly once, whichever
-   replies were lost and whichever lines were refused.
+   replies were lost and whichever lines were refused. Given the right P, README.md's script does
+   that, or else refuses and sends none.
 9. Memory doesn't grow with the length of a line. Neither it nor the files keep growing as
    subscribers renumber, leave and rejoin.
 10. A charge by number goes once, to whoever owned the number at that line, whoever owns it later
@@ -30,6 +31,8 @@
     counter doesn't change.
 12. What one counter loses by a move, the other gains, and no third counter changes.
 13. No counter goes below 0.
+14. A crash or a power failure alone never makes a table look damaged, and a `create` that was
+    interrupted has either made the table or can be run again.
 
 ## Other rules
 - A subscriber has one counter. `leave` and `renumber` free their number for the very next line.
@@ -59,8 +62,9 @@
 - The report has a line `renumbers:`, `leaves:`, `rejoins:` or `moves:`, in that order, only if the
   log has such a record. Its `snapshot:` and `section` lines include those who have left.
   `verified:` doesn't, and is followed by `former subscribers: N` if there are any.
-- Tables from earlier builds open as they are. Those builds can't be relied on to read one that has
-  since had a `renumber`, a `leave`, a `rejoin` or a `move`.
+- Tables from earlier builds open as they are, and keep their layout. Those builds can't read a new
+  table, and can't be relied on to read one of theirs that has since had a `renumber`, a `leave`, a
+  `rejoin` or a `move`.
 - Every line gets one reply, in order. A blank line is refused, and so is a last line with no line
   ending, since it may have been cut short.
 - A line that's too long is answered only once its ending arrives.
@@ -81,7 +85,9 @@
 - Deleted segments give their space back over the next commits, at least as fast as the log grows,
   or else when `apply` ends.
 - `create` makes a missing folder private to its user, and refuses one that isn't empty. It advises
-  `chmod 700` only for an empty folder that others can use, and leaves its mode as it is.
+  `chmod 700` only for an empty folder that others can use, and leaves its mode as it is. A folder
+  counts as empty if it has only `snapshot.partial`, or a `committed` that's empty or at position 0,
+  or both.
 - If a write or a sync fails, as on a full disk, `apply` stops. The next run recovers as after a
   crash.
 - A snapshot moves only as positions are taken. One that's unfinished when `apply` ends is begun

@@ -162,6 +162,15 @@ lines are sent twice.
 
 A `get` among the skipped lines isn't asked again, and a refusal's reason can't be had again.
 
+## Copying and restoring a table
+Copy every file in the folder. A table that lacks `committed` is damaged, since nothing else shows
+how far its log should reach. The one exception is an earlier build's table with no log and its
+snapshot at position 0, because those builds made the file only at first use. So the snapshot alone
+from a young table of theirs still passes for an empty one.
+
+Making an empty `committed` accepts whatever log is there. If the end of the log is missing or
+damaged, the updates in it are then lost with no warning, even those that were answered.
+
 ## How it works
 - Requests that arrive together share one write and one `fsync`. The log has 40 bytes for each
   position, be it an update or a refusal.
@@ -270,6 +279,7 @@ rely on, and which are only tested:
 
 ### Checked at each recovery
 Recovery reports damage, and serves nothing, unless:
+- `committed` is there, but for the exception above
 - the snapshot's checksums are right, as are those of the log records that it replays
 - the log has no gap, and reaches both the snapshot's newest section and the last position known to
   be committed (see Limits)

@@ -3,6 +3,7 @@
 // Beside them is the commit mark, which is the last position known to have been committed. It's
 // written after each commit and never synced, so it may be behind, but never ahead. It tells the
 // torn end of a commit that never finished, which is dropped, from damage, which is reported.
+// Without it, nothing would show that the end of the log is missing, so it's there from the start.
 import crc
 import io
 import ./changes { Change, Position }
@@ -10,7 +11,8 @@ import ./damage { Damage }
 import ./outgoing { Outgoing, hold_outgoing }
 import ./pacing { Budget, record_bytes }
 import ./record
-import ./snapshot { Durable }
+import ./snapshot { Durable, Settings }
+import ./table_id { no_id }
 
 const segment_prefix = "log."
 const spare_name = "log.spare"
@@ -30,16 +32,43 @@ pub data Segment { first: Position, bytes: List<u8> }
 
 pub fn has_segments(folder: io.Folder) -> Bool { not list_segments(folder).is_empty() }
 
+// Makes a new table's mark. It's written under the draft's name, so that a crash can't leave a part
+// of one, which the next try couldn't tell from a user's file.
+pub fn create(folder: io.Folder) {
+  claim if succeeds { io.Folder.rename(_, _, mark_name, true) returned _ }
+
+  snapshot.remove_draft(folder)
+  folder.stage(mark_name, mark_bytes(0), at: snapshot.draft_name, durable: false)
+  folder.rename(snapshot.draft_name, mark_name)
+}
+
+// Whether this file is a mark that's empty or at position 0, so that replacing it loses nothing.
+pub fn is_unused_mark(folder: io.Folder, name: Str) -> Bool {
+  if name != mark_name { return false }
+  found = folder.stat(name) else return false
+  found.kind is :file
+    and (found.size == 0 or (found.size <= mark_bytes(0).size and read_mark(folder) == 0))
+}
+
 // Changes nothing. The log is damaged if it ends before `known_committed`, or before its mark.
 pub fn read(
   folder: io.Folder,
-  budget: Budget,
+  settings: Settings,
   base: Position,
   known_committed: Position,
 ) -> Contents {
   claim if succeeds { result.base == base and result.end() >= known_committed }
 
-  marked = read_mark(folder) else 0
+  budget = settings.budget
+  marked = (read_mark(folder) else 0) catch io.Error { reason: :missing, .. } {
+    // Earlier builds made the mark only when they first opened the log.
+    if settings.id != no_id or base > 0 or has_segments(folder) {
+      fail Damage { what: "the file `{mark_name}` is missing" }
+    }
+
+    0
+  }
+
   var contents = Contents { base, changes: [], torn_bytes: 0, unsettled: none }
   for first in list_segments(folder).filter(first => first > base) {
     if first != contents.end() + 1 { fail missing_record(contents.end() + 1) }
@@ -230,9 +259,9 @@ fn mark_bytes(position: Position) -> List<u8> {
 
 fn write_mark(mark: io.File, position: Position) { mark.write_at(0, mark_bytes(position)) }
 
-// Returns none if there's no mark yet, or a power failure has spoiled it.
+// Returns none if the mark is empty, or a power failure has spoiled it.
 fn read_mark(folder: io.Folder) -> Position? {
-  bytes = folder.read(mark_name) catch io.Error { reason: :missing, .. } { return none }
+  bytes = folder.read(mark_name)
   position = try Position.of(try bytes.le64(0))
   if bytes == mark_bytes(position) { position } else { none }
 }

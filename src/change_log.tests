@@ -1,27 +1,34 @@
 import file_details
 import system { FakeDisk }
 import ./replay { Image }
+import ./table_id { TableId }
 
 with Fs, Disk, FileInfo, FileControl = FakeDisk.new()
+
+const some_id = TableId { value: 7 }
 
 // A power failure closes it, so call this again after one.
 fn open_folder() -> io.Folder { io.Folder.open_or_create("d") }
 
-const budget = Budget { bytes: 1080 }  // Three records to a segment.
+fn with_budget(bytes: Int) -> Settings {
+  Settings { id: some_id, budget: Budget { bytes }, section_rows: 1 }
+}
+
+const settings = with_budget(1080)  // Three records to a segment.
 
 fn snapshot_at(folder: io.Folder, start: Position) -> Durable {
-  settings = snapshot.Settings { budget, section_rows: 1 }
   image = Image { start, section_rows: 1, copied_at: [], rows: [] }
   snapshot.settle(folder, snapshot.Saved { settings, image })
 }
 
 fn reopen(folder: io.Folder) -> ChangeLog {
-  open(folder, budget, read(folder, budget, 0, 0), snapshot_at(folder, 0))
+  open(folder, settings.budget, read(folder, settings, 0, 0), snapshot_at(folder, 0))
 }
 
 fn increments(count: Size) -> List<Change> { List.filled_by(count, n => Change.increment(0, n)) }
 
 fn log_of(folder: io.Folder, count: Size) -> ChangeLog {
+  create(folder)
   var log = reopen(folder)
   for change in increments(count) { log.add(change) }
   log.commit()
@@ -33,7 +40,7 @@ test "committed changes survive a power failure, across segments" {
   _ = log_of(folder, 7)
   Disk.restart(each(0..10))
   expect list_segments(open_folder()) == [1, 4, 7]
-  expect read(open_folder(), budget, 0, 0).changes == increments(7)
+  expect read(open_folder(), settings, 0, 0).changes == increments(7)
 }
 
 test "a torn end is dropped, and the log carries on from before it" {
@@ -43,12 +50,12 @@ test "a torn end is dropped, and the log carries on from before it" {
   // The write of records 5 and 6 was cut off, and only its second part reached the disk.
   file = io.open_to_write("d/log.000000000004")
   file.write_at(2 * record_bytes, record.encode(:increment(0, 99), 6))
-  expect read(folder, budget, 0, 0).torn_bytes == 80
+  expect read(folder, settings, 0, 0).torn_bytes == 80
 
   var log = reopen(folder)
   log.add(:increment(0, 4))
   log.commit()
-  expect read(folder, budget, 0, 0)
+  expect read(folder, settings, 0, 0)
     == Contents { base: 0, changes: increments(5), torn_bytes: 0, unsettled: none }
 }
 
@@ -61,7 +68,7 @@ test "what a failed sync left in memory is put on the disk before it's built on"
 
   expect reopen(folder).committed == 5
   Disk.restart(each(0..10))
-  expect read(open_folder(), budget, 0, 0).changes == increments(5)
+  expect read(open_folder(), settings, 0, 0).changes == increments(5)
 }
 
 test "damage to any committed record is reported, even the last" {
@@ -70,7 +77,7 @@ test "damage to any committed record is reported, even the last" {
   position = each(1..=5)
   path: Path = if position <= 3 { "d/log.000000000001" } else { "d/log.000000000004" }
   io.open_to_write(path).write_at((position - 1) % 3 * record_bytes + 20, [1])
-  expect read(folder, budget, 0, 0) fails Damage(e) and e == missing_record(position)
+  expect read(folder, settings, 0, 0) fails Damage(e) and e == missing_record(position)
 }
 
 test "a lost segment is reported, even the last" {
@@ -78,25 +85,25 @@ test "a lost segment is reported, even the last" {
   _ = log_of(folder, 7)
   first = each(1, 4, 7)
   remove_segment(folder, first)
-  expect read(folder, budget, 0, 0) fails Damage(e) and e == missing_record(first)
+  expect read(folder, settings, 0, 0) fails Damage(e) and e == missing_record(first)
 }
 
-test "a gap in the log is reported even without the mark" {
+test "a gap in the log is reported even with an empty mark" {
   folder = open_folder()
   _ = log_of(folder, 7)
-  io.remove("d/committed")
+  io.save("d/committed", "")
   first = each(1, 4)
   remove_segment(folder, first)
-  expect read(folder, budget, 0, 0) fails Damage(e) and e == missing_record(first)
+  expect read(folder, settings, 0, 0) fails Damage(e) and e == missing_record(first)
 }
 
 test "what recovery has committed is marked, so later damage to it isn't taken for a torn end" {
   folder = open_folder()
   _ = log_of(folder, 2)
-  io.remove("d/committed")
+  io.save("d/committed", "")
   _ = reopen(folder)
   io.open_to_write("d/log.000000000001").resize(record_bytes)
-  expect read(folder, budget, 0, 0) fails Damage(e) and e == missing_record(2)
+  expect read(folder, settings, 0, 0) fails Damage(e) and e == missing_record(2)
 }
 
 test "whatever the mark held, once the log is opened, losing a committed record is reported" (
@@ -108,7 +115,7 @@ test "whatever the mark held, once the log is opened, losing a committed record 
   io.save("d/committed", if is_added_to_mark { io.read("d/committed") + rubbish } else { rubbish })
   _ = reopen(folder)
   io.open_to_write("d/log.000000000001").resize(record_bytes)
-  expect read(folder, budget, 0, 0) fails Damage(e) and e == missing_record(2)
+  expect read(folder, settings, 0, 0) fails Damage(e) and e == missing_record(2)
 }
 
 test "a mark with a damaged byte isn't believed, and one that can't be read is an error" {
@@ -117,20 +124,20 @@ test "a mark with a damaged byte isn't believed, and one that can't be read is a
   var mark = io.read("d/committed")
   mark[each(0..12)] ^= 1
   io.save("d/committed", mark)
-  expect read(folder, budget, 0, 0).changes == increments(2)
+  expect read(folder, settings, 0, 0).changes == increments(2)
 
   Fs.denied = ["d/committed"]
-  expect read(folder, budget, 0, 0) fails io.Error { reason: :denied, .. }
+  expect read(folder, settings, 0, 0) fails io.Error { reason: :denied, .. }
 }
 
 test "segments from a table with another budget are reported" {
   folder = open_folder()
   _ = log_of(folder, 4)
-  expect read(folder, Budget { bytes: 720 }, 0, 0) fails Damage {
+  expect read(folder, with_budget(720), 0, 0) fails Damage {
     what: "log.000000000001 doesn't fit this table's log",
   }
 
-  expect read(folder, Budget { bytes: 1440 }, 0, 0) fails Damage {
+  expect read(folder, with_budget(1440), 0, 0) fails Damage {
     what: "log.000000000004 doesn't fit this table's log",
   }
 }
@@ -147,17 +154,17 @@ test "a file that's only named like a segment is neither read nor deleted" {
   var log = log_of(folder, 13)
   stray: Path = "d/{each("log.1", "log.0000000000013", "log.000000000001.bak")}"
   io.save(stray, "notes")
-  expect read(folder, budget, 0, 0).changes == increments(13)
+  expect read(folder, settings, 0, 0).changes == increments(13)
   log.trim(snapshot_at(folder, 12))
   expect list_segments(folder) == [13] and io.exists(stray)
 }
 
-test "without its mark, the log still has to reach what the snapshot has seen" {
+test "without a good mark, the log still has to reach what the snapshot has seen" {
   folder = open_folder()
   _ = log_of(folder, 2)
   io.save("d/committed", each("", "spoiled mark"))
-  expect read(folder, budget, 0, 2).changes == increments(2)
-  expect read(folder, budget, 0, 3) fails Damage(e) and e == missing_record(3)
+  expect read(folder, settings, 0, 2).changes == increments(2)
+  expect read(folder, settings, 0, 3) fails Damage(e) and e == missing_record(3)
 }
 
 test "trimming deletes just the segments that the snapshot covers" {
@@ -165,7 +172,7 @@ test "trimming deletes just the segments that the snapshot covers" {
   var log = log_of(folder, 16)
   log.trim(snapshot_at(folder, 12))
   expect list_segments(folder) == [13, 16]
-  expect read(folder, budget, 12, 12).changes == increments(16)[12..]
+  expect read(folder, settings, 12, 12).changes == increments(16)[12..]
 }
 
 test "a deleted segment is freed by the next commit, unless a backup links to it" {
@@ -182,7 +189,9 @@ test "a deleted segment is freed by the next commit, unless a backup links to it
 test "a commit frees as much of the deleted segments as it writes, even if that's a lot" {
   folder = open_folder()
   large = Budget { bytes: 36 << 20 }
-  var log = open(folder, large, read(folder, large, 0, 0), snapshot_at(folder, 0))
+  create(folder)
+  var log =
+    open(folder, large, read(folder, with_budget(large.bytes), 0, 0), snapshot_at(folder, 0))
   for change in increments(large.lap_records()) { log.add(change) }
   log.trim(snapshot_at(folder, large.lap_records()))
 

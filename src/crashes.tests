@@ -130,6 +130,22 @@ test "whatever fails while a table is created, it's there or can be created agai
   })
 }
 
+test "that holds if the second try is interrupted too" {
+  set_time_limit(120s)
+  scenarios.run(main.main, autostart: false, () => {
+    // The first try got as far as its mark and a part of its draft.
+    _ = run_command("create t")
+    io.remove("t/snapshot")
+    io.save("t/snapshot.partial", "SUB2")
+
+    _ = simulate(() => run_command("create t"))
+    power_loss()
+    expect run_command("dump t").exit_code is 0 | 2
+    _ = run_command("create t")
+    expect send(["join +11"]).stdout == "ready 0\nok 1 subscriber 0\n"
+  })
+}
+
 // Like cp, this syncs nothing.
 fn copy_table(to: Path) {
   io.make_folders(to, durable: false)

@@ -15,6 +15,7 @@ import ./report
 import ./session
 import ./snapshot
 import ./store
+import ./table_id
 
 // Segments are removed only by the function that checks them against a durable snapshot.
 claim never uses change_log.remove_segment except [change_log.remove_covered]
@@ -22,7 +23,7 @@ claim never uses change_log.remove_segment except [change_log.remove_covered]
 claim never uses io.Folder.remove except [
   change_log.remove_segment,
   change_log.remove_spare,
-  snapshot.begin,
+  snapshot.remove_draft,
 ]
 
 // Nor is one cut short, but for a deleted one. Opening the log cuts just its mark.
@@ -48,6 +49,7 @@ claim never uses files except [
   io.Folder.remove,
   io.Folder.rename,
   io.Folder.stage,
+  io.Folder.stat,
   io.Folder.sync,
   io.File.read_exact,
   io.File.resize,
@@ -201,7 +203,8 @@ fn create(path: Path, options: Create) {
   // and warns of one that others can use.
   store.check_empty(locked.folder)
   io.make_private_folders(path)
-  store.create(locked.folder, snapshot.Settings { budget, section_rows: options.section_rows })
+  id = table_id.draw()
+  store.create(locked.folder, snapshot.Settings { id, budget, section_rows: options.section_rows })
 }
 
 fn apply(path: Path) -> u8 {

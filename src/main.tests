@@ -371,18 +371,26 @@ const saved_files: List<(Text, Text)> = [
   ("committed", "07000000000000008eb77176"),
 ]
 
-fn write_saved_files(folder: Str) {
-  for (name, hex) in saved_files {
+// An earlier build's `create --log-budget 360 --section-rows 1` made just this.
+const unused_files: List<(Text, Text)> = [
+  (
+    "snapshot",
+    "535542534e4150316801000000000000010000000000000000000000000000000000000000000000452142e5",
+  ),
+]
+
+fn write_saved_files(folder: Str, files: [(Text, Text)] = saved_files) {
+  for (name, hex) in files {
     write_file("{folder}/{name}", codec.from_hex(hex) else panic("the sample isn't hex"))
   }
 }
 
-test "the layout of every file stays as it is" {
+test "the layout of every file of an earlier build's table stays as it is" {
   scenarios.run(main, autostart: false, () => {
     write_saved_files("saved")
     expect run_command("dump saved") == CommandResult { stdout: "0 +22 15\n1 +11 7\n2 +33 0\n" }
 
-    _ = run_command("create t --log-budget 360 --section-rows 1")
+    write_saved_files("t", unused_files)
     _ = run_command(
       "apply t",
       input: "join +11\njoin +22\nincrement 0 5\nincrement 1 7\nincrement 0 10\nswap 0 1\njoin +33\n",
@@ -390,6 +398,43 @@ test "the layout of every file stays as it is" {
     for (name, _) in saved_files {
       expect read_file_bytes("t/{name}") == read_file_bytes("saved/{name}")
     }
+  })
+}
+
+test "an earlier build's table may lack its mark only with no log and its snapshot at position 0" {
+  scenarios.run(main, autostart: false, () => {
+    write_saved_files("unused", unused_files)
+    expect run_command("dump unused") == CommandResult {}
+    expect run_command("apply unused", input: "join +1\nget 0\n").stdout
+      == "ready 0\nok 1 subscriber 0\n0 +1 0\n"
+
+    remove_file("unused/committed")
+    expect run_command("recover unused") == lacks_mark
+    write_saved_files("later", saved_files[..1])
+    expect run_command("recover later") == lacks_mark
+  })
+}
+
+test "whatever fails as an earlier build's table is first used, it doesn't look damaged" {
+  set_time_limit(120s)
+  scenarios.run(main, autostart: false, () => {
+    write_saved_files("t", unused_files)
+    io.sync_tree("t")
+    interrupted = simulate(() => run_command("apply t", input: "join +1\n"))
+    scenarios.power_loss()
+    dumped = run_command("dump t")
+    expect dumped == CommandResult { stdout: "0 +1 0\n" }
+      or (dumped == CommandResult {} and not interrupted.stdout.contains("ok"))
+  })
+}
+
+test "making an empty mark accepts whatever log is there" {
+  with_table(() => {
+    _ = run_command("apply t", input: "join +1\njoin +2\nincrement 0 5\n")
+    write_file("t/committed", "")
+    expect run_command("dump t") == CommandResult { stdout: "0 +1 5\n1 +2 0\n" }
+    remove_file("t/log.000000000003")
+    expect run_command("apply t", input: "get 0\n").stdout == "ready 2\n0 +1 0\n"
   })
 }
 
@@ -433,6 +478,21 @@ test "when a sync fails, apply stops without answering" {
     running.type_text(each("increment 0 1\nget 0\n", "join +11\n"))
     expect running.wait_for_exit(1s) == 4
     expect running.stdout() == "ready 0\nok 1 subscriber 0\n"
+  })
+}
+
+test "create replaces a mark that has never been used, and nothing else of that name" {
+  with_table(() => {
+    write_file("unused/committed", each(io.read("t/committed"), []))
+    expect run_command("create unused").exit_code == 0
+    expect run_command("apply unused").stdout == "ready 0\n"
+
+    _ = run_command("apply t", input: "join +1\n")
+    path = each("mine/committed", "mine/committed/notes")
+    contents = each(io.read("t/committed"), copy "mine".bytes)
+    write_file(path, contents)
+    expect run_command("create mine") == stopped(2, "that folder isn't empty")
+    expect read_file_bytes(path) == contents
   })
 }
 

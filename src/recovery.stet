@@ -38,7 +38,7 @@ pub fn recover(folder: io.Folder) -> Recovery {
 
   // A snapshot is published only after everything in it has been committed.
   newest = saved.image.copied_at.max() else saved.image.start
-  log = change_log.read(folder, saved.settings.budget, saved.image.start, newest)
+  log = change_log.read(folder, saved.settings, saved.image.start, newest)
 
   replayed = replay.replay(saved.image, log.changes) catch Misfit(misfit) {
     fail Damage { what: "log record {misfit.position} doesn't fit the snapshot" }

@@ -3,12 +3,15 @@ import system { FakeDisk }
 import ./pacing { Budget }
 import ./snapshot { Settings }
 import ./store
+import ./table_id { TableId }
 
 with Fs, Disk, FileInfo, FileControl = FakeDisk.new()
 
+const some_id = TableId { value: 7 }
+
 test "refusals are counted with commas, and listed in their places" {
   folder = io.Folder.open_or_create("d")
-  store.create(folder, Settings { budget: Budget { bytes: 1 << 20 }, section_rows: 1 })
+  store.create(folder, Settings { id: some_id, budget: Budget { bytes: 1 << 20 }, section_rows: 1 })
   var open = store.open(folder, recovery.recover(folder))
   open.log_refusal()
   _ = open.update(:join(11))
@@ -34,7 +37,7 @@ test "refusals are counted with commas, and listed in their places" {
 
 test "renumbers are counted and listed, and come before the refusals" {
   folder = io.Folder.open_or_create("d")
-  store.create(folder, Settings { budget: Budget { bytes: 1 << 20 }, section_rows: 1 })
+  store.create(folder, Settings { id: some_id, budget: Budget { bytes: 1 << 20 }, section_rows: 1 })
   var open = store.open(folder, recovery.recover(folder))
   _ = open.update(:join(11))
   _ = open.update(:renumber(:id(0), 22))
@@ -55,7 +58,7 @@ test "renumbers are counted and listed, and come before the refusals" {
 
 test "those who have left are counted apart from those who are verified, with commas" {
   folder = io.Folder.open_or_create("d")
-  store.create(folder, Settings { budget: Budget { bytes: 1 << 20 }, section_rows: 1 })
+  store.create(folder, Settings { id: some_id, budget: Budget { bytes: 1 << 20 }, section_rows: 1 })
   var open = store.open(folder, recovery.recover(folder))
   for number in 1..=1001 { _ = open.update(:join(number)) }
   for id in 0..1000 { _ = open.update(:leave(:id(id))) }
@@ -72,7 +75,7 @@ test "those who have left are counted apart from those who are verified, with co
 
 test "moves are counted and listed, and come between the rejoins and the refusals" {
   folder = io.Folder.open_or_create("d")
-  store.create(folder, Settings { budget: Budget { bytes: 1 << 20 }, section_rows: 1 })
+  store.create(folder, Settings { id: some_id, budget: Budget { bytes: 1 << 20 }, section_rows: 1 })
   var log = store.repair(folder, recovery.recover(folder))
   earlier: [Change] = [:join(0, 11), :join(1, 22), :leave(1), :rejoin(1, 22), :increment(1, 5000)]
   for change in earlier + [Change.refusal, Change.move(1, 0, 2700)] { log.add(change) }

@@ -3,10 +3,11 @@
 // It's a header and then the sections. Numbers are 64-bit and little-endian, and each part ends
 // with a 32-bit CRC-32C that carries on from the part before it.
 //
-//   header:  "SUBSNAP1", log budget, rows per section, start position, rows
+//   header:  "SUB2", the table's 32-bit id, log budget, rows per section, start position, rows
 //   section: the position at which it was copied, then each row's number and counter
 //
-// Someone who has left is saved with the number 0, which nobody can own.
+// Someone who has left is saved with the number 0, which nobody can own. The header of a table that
+// has no id begins with "SUBSNAP1" in place of its first two fields.
 import crc
 import io
 import ./changes { Count, PhoneNumber, Position, Row }
@@ -15,11 +16,13 @@ import ./history { Copies }
 import ./outgoing { Outgoing }
 import ./pacing { Budget, BudgetBytes }
 import ./replay { Image, SectionRows }
+import ./table_id { TableId, no_id }
 
 pub const file_name = "snapshot"
 pub const draft_name = "snapshot.partial"
 
-const magic = "SUBSNAP1"
+const magic = "SUB2"
+const magic_without_id = "SUBSNAP1"
 const header_bytes = 40
 const position_bytes = 8
 const row_bytes = 16
@@ -31,7 +34,7 @@ const no_number = 0
 const bytes_per_sync = 1 << 20
 
 // What's chosen when a table is created.
-pub data Settings { budget: Budget, section_rows: SectionRows }
+pub data Settings { id: TableId, budget: Budget, section_rows: SectionRows }
 
 pub data Saved { settings: Settings, image: Image }
 
@@ -63,7 +66,7 @@ pub type Draft {
 pub fn begin(folder: io.Folder, settings: Settings, start: Position, row_count: Size) -> Draft {
   claim if succeeds { result.start == result.newest == start }
 
-  folder.remove(draft_name, durable: false)
+  remove_draft(folder)
   var draft = Draft {
     start,
     sections: row_count.ceil_div(settings.section_rows),
@@ -77,13 +80,19 @@ pub fn begin(folder: io.Folder, settings: Settings, start: Position, row_count: 
     ),
   }
 
-  var header = copy magic.bytes
+  var header = header_start(settings.id)
   for field in [settings.budget.bytes, settings.section_rows, start, row_count] {
     header.put_le64(u64(field))
   }
 
   draft.write_part(header)
   draft
+}
+
+pub fn remove_draft(folder: io.Folder) { folder.remove(draft_name, durable: false) }
+
+fn header_start(id: TableId) -> List<u8> {
+  if id == no_id { copy magic_without_id.bytes } else { concat([magic, id.value.le_bytes()]) }
 }
 
 // `rows` is the table as it stands at `position`.
@@ -220,13 +229,14 @@ fn PartReader.next(edit self, size: Int) -> List<u8>? {
 }
 
 fn parse_header(part: [u8]) -> Header? {
-  fields = try part.strip_prefix(magic)
+  id = if part.starts_with(magic) { TableId { value: try part.le32(magic.size) } } else { no_id }
+  fields = try part.strip_prefix(header_start(id))
   budget = Budget { bytes: try BudgetBytes.of(try fields.le_i64(0)) }
   section_rows = try SectionRows.of(try fields.le_i64(8))
   start = try Position.of(try fields.le_i64(16))
   if start % budget.lap_records() != 0 { return none }
   row_count = try Size.of(try fields.le_i64(24))
-  Header { settings: Settings { budget, section_rows }, start, row_count }
+  Header { settings: Settings { id, budget, section_rows }, start, row_count }
 }
 
 // Adds the section's rows, and returns the position at which it was copied.

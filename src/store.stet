@@ -12,17 +12,25 @@ pub data NotEmpty {}
 
 // Makes an empty table. The caller holds the folder's lock.
 pub fn create(folder: io.Folder, settings: Settings) {
+  // The snapshot makes it a table, which would be damaged without its mark.
+  claim before Draft.publish(_, _) { change_log.create(folder) returned _ }
+
   check_empty(folder)
+  change_log.create(folder)
   _ = snapshot.begin(folder, settings, 0, 0).publish(committed: 0)
 }
 
 pub fn check_empty(folder: io.Folder) {
   claim never uses files except [files.read, io.Folder.sync]
 
-  // An earlier try may have left its draft, or a table whose name isn't on the disk yet. Whoever is
-  // turned away will take that table to be there, so make sure of it.
+  // An earlier try may have left its draft and its mark, or a table whose name isn't on the disk
+  // yet. Whoever is turned away will take that table to be there, so make sure of it.
   folder.sync()
-  if folder.list_names().any(name => name != snapshot.draft_name) { fail NotEmpty {} }
+  for name in folder.list_names() {
+    if name != snapshot.draft_name and not change_log.is_unused_mark(folder, name) {
+      fail NotEmpty {}
+    }
+  }
 }
 
 // After any failure but a Refusal, drop the store: the table may be ahead of the disk.

@@ -5,14 +5,17 @@ import ./damage { Damage }
 import ./pacing { Budget }
 import ./recovery { recover }
 import ./subscribers { Refusal, Who }
+import ./table_id { TableId }
 
 with Fs, Disk, FileInfo, FileControl = FakeDisk.new()
+
+const some_id = TableId { value: 7 }
 
 // A power failure closes it, so call this again after one.
 fn open_folder() -> io.Folder { io.Folder.open_or_create("d") }
 
 fn new_store(folder: io.Folder, budget_bytes: Int, section_rows: Int) -> Store {
-  create(folder, Settings { budget: Budget { bytes: budget_bytes }, section_rows })
+  create(folder, Settings { id: some_id, budget: Budget { bytes: budget_bytes }, section_rows })
   open(folder, recover(folder))
 }
 
@@ -102,7 +105,12 @@ test "after every commit, recovery gives the model's table and the log is within
   steps: List<Step>,
 ) {
   budget_bytes = 360 * segment_records
-  create(open_folder(), Settings { budget: Budget { bytes: budget_bytes }, section_rows })
+  create(open_folder(), Settings {
+    id: some_id,
+    budget: Budget { bytes: budget_bytes },
+    section_rows,
+  })
+
   charges = List.filled_by(5, n => Step.increment(:id(n), 2 * n))  // So there's something to move.
   all_steps = List.filled_by(5, n => Step.join(n)) + charges + steps
   var model: Model = [], position = 0
@@ -155,9 +163,9 @@ test "the log is within its budget at every instant, even as recovery copies fro
     for number in 1..=20 {
       _ = store.update(:join(number))
       if number % 4 == 0 {
-        // Without the mark, the last segment is in doubt, and recovery copies it.
+        // With an empty mark, the last segment is in doubt, and recovery copies it.
         expect log_bytes() == min(number, 8) * 40
-        io.remove("d/committed")
+        io.save("d/committed", "")
         store = open(folder, recover(folder))
       }
     }
@@ -279,7 +287,7 @@ test "a snapshot is never published ahead of the log" {
   expect recovered.saved.image.copied_at == [13] and recovered.log.end() == 13
 }
 
-test "recovery turns down a snapshot that's ahead of a shortened log, even with no mark" {
+test "recovery turns down a snapshot that's ahead of a shortened log, even with an empty mark" {
   folder = open_folder()
   var store = new_store(folder, 360, 1)
   for number in 1..=4 { _ = store.update(:join(number)) }
@@ -287,7 +295,7 @@ test "recovery turns down a snapshot that's ahead of a shortened log, even with 
   store.keep_pace()
   expect recover(folder).saved.image.copied_at == [5, 6, 7, 8]
 
-  io.remove("d/committed")
+  io.save("d/committed", "")
   first_lost = each(5..=8)
   for position in first_lost..=8 { io.remove("d/log.{position.zero_pad(12)}") }
   expect recover(folder) fails Damage(e)
@@ -353,7 +361,7 @@ const max_steps = 200
 
 test "a fault at any step, and a power failure in the next run, lose and repeat nothing" {
   set_time_limit(120s)
-  create(open_folder(), Settings { budget: Budget { bytes: 720 }, section_rows: 2 })
+  create(open_folder(), Settings { id: some_id, budget: Budget { bytes: 720 }, section_rows: 2 })
   step = each(0..=max_steps)
   fault = each(Fault.all)
   var acknowledged = 0
