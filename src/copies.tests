@@ -43,6 +43,20 @@ fn expect_whole_or_damaged(folder: Str, original: Str) {
   }
 }
 
+test "another table's log isn't replayed as this one's" {
+  scenarios.run(main.main, autostart: false, () => {
+    lines = "join +1\njoin +2\nincrement 0 5\n"
+    for folder in ["t", "other"] { _ = run_command("create {folder}") }
+    _ = run_command("apply t", input: lines)
+    _ = run_command("apply other", input: lines + "increment 1 77\n")
+    io.copy_file("other/log.000000000001", "t/log.000000000001")
+    expect run_command("dump t") == CommandResult {
+      exit_code: 3,
+      stderr: "subtable: the table is damaged: log record 1 is missing or damaged\n",
+    }
+  })
+}
+
 test "whichever files a copy lacks beside the snapshot, it's the whole table or it's damaged" {
   set_time_limit(120s)
   scenarios.run(main.main, autostart: false, () => {
