@@ -1,4 +1,5 @@
-// The real main on folders that were put together by hand from a table's files.
+// The real main on folders that were put together by hand from the files of one table or two.
+import codec
 import io
 import server/scenarios { CommandResult, run_command, write_file }
 import ./main
@@ -22,8 +23,19 @@ fn fill(folder: Str, position: Size, amount: Int) {
   expect run_command("apply {folder}", input: lines.join("")).exit_code == 0
 }
 
-fn create(folder: Str) {
-  expect run_command("create {folder} --log-budget 720 --section-rows 1").exit_code == 0
+type Build = this | earlier
+
+// All that an earlier build's `create` made, given the options below.
+const earlier_snapshot =
+  "535542534e415031d0020000000000000100000000000000000000000000000000000000000000005135d243"
+
+fn create(folder: Str, build: Build = :this) {
+  if build is :this {
+    expect run_command("create {folder} --log-budget 720 --section-rows 1").exit_code == 0
+  } else {
+    bytes = codec.from_hex(earlier_snapshot) else panic("the sample isn't hex")
+    write_file("{folder}/snapshot", bytes)
+  }
 }
 
 // Each command has to report damage and change nothing, or else the table has to be `original`.
@@ -67,5 +79,27 @@ test "whichever files a copy lacks beside the snapshot, it's the whole table or 
     }
 
     expect_whole_or_damaged("copy", "t")
+  })
+}
+
+test "any mixture of two tables' files is the table whose snapshot it has, or is damaged" {
+  set_time_limit(120s)
+  scenarios.run(main.main, autostart: false, () => {
+    (my_build, their_build) =
+      each<(Build, Build)>((:this, :this), (:this, :earlier), (:earlier, :this))
+    create("mine", my_build)
+    create("theirs", their_build)
+    fill("mine", each(0, 3, 4, 13), 5)
+    fill("theirs", each(0, 4, 6, 15), 77)
+
+    // Each name is taken from one table or the other, and left out if that one has no such file.
+    var names = (io.list_names("mine") + io.list_names("theirs")).sorted()
+    names.dedup()
+    for name in names {
+      source: Path = if name == "snapshot" or each(true, false) { "mine" } else { "theirs" }
+      if io.exists("{source}/{name}") { write_file("mixed/{name}", io.read("{source}/{name}")) }
+    }
+
+    expect_whole_or_damaged("mixed", "mine")
   })
 }
