@@ -33,6 +33,8 @@
 13. No counter goes below 0.
 14. A crash or a power failure alone never makes a table look damaged, and a `create` that was
     interrupted has either made the table or can be run again.
+15. No other table's update shows up in this one, and an incomplete copy doesn't pass for a whole
+    table, within the limits that README.md gives.
 
 ## Other rules
 - A subscriber has one counter. `leave` and `renumber` free their number for the very next line.

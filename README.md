@@ -169,7 +169,18 @@ snapshot at position 0, because those builds made the file only at first use. So
 from a young table of theirs still passes for an empty one.
 
 Making an empty `committed` accepts whatever log is there. If the end of the log is missing or
-damaged, the updates in it are then lost with no warning, even those that were answered.
+damaged, the updates in it are then lost with no warning, even those that were answered. Another
+table's records count as damaged ones.
+
+`create` draws a random id, which ties a table's files together. A mixture of two tables' files is
+reported as damaged, or else gives exactly the table whose snapshot it has. That needn't hold:
+- if both tables come from earlier builds, which gave them no id. Using one doesn't give it one
+- between copies of one table, which share their id
+- if `committed` is also empty, stale or spoiled
+- for the one pair of new tables in four billion that draw the same id.
+
+So **restore a backup only into an empty folder.** Copied over the table that it came from, it can
+leave later updates in place, with no warning.
 
 ## How it works
 - Requests that arrive together share one write and one `fsync`. The log has 40 bytes for each
@@ -279,8 +290,9 @@ rely on, and which are only tested:
 
 ### Checked at each recovery
 Recovery reports damage, and serves nothing, unless:
-- `committed` is there, but for the exception above
-- the snapshot's checksums are right, as are those of the log records that it replays
+- `committed` is there, but for the exception under Copying, and isn't another table's
+- the snapshot's checksums are right, as are those of the log records that it replays, which depend
+  on the table's id
 - the log has no gap, and reaches both the snapshot's newest section and the last position known to
   be committed (see Limits)
 - no change is replayed on someone who had left, other than their `rejoin`
@@ -290,12 +302,14 @@ Recovery reports damage, and serves nothing, unless:
 ### Also only tested
 - No position that was answered is lost or repeated after a crash, even in a table that was just
   copied, or is named by a link that was just repointed (see Limits).
-- Resuming by position, and the script for it.
+- Resuming by position, and the script for it, with its refusals, time and memory.
+- An incomplete copy, or a mixture of two tables' files, is the whole table or is reported as damaged.
+- A crash never makes a table look damaged, and an interrupted `create` can be run again.
 - Telling a torn end of the log from damage.
 - The report, permissions, and that the files' layout doesn't change.
 - Memory and the files don't grow as numbers change hands.
 
 The tests compare with a plain model, simulate kills, power failures and a failing disk at each file
-operation, damage each file, run two commands at once, kill the built program at random, and run a
+operation, damage each file, mix two tables' files, run two commands at once, kill the built program at random, and run a
 million subscribers through it. No test limits how long an update waits. Those times were measured by
 hand, as was the memory for a line of 1 GB, which is under 1 MB.

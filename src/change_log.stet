@@ -4,6 +4,7 @@
 // written after each commit and never synced, so it may be behind, but never ahead. It tells the
 // torn end of a commit that never finished, which is dropped, from damage, which is reported.
 // Without it, nothing would show that the end of the log is missing, so it's there from the start.
+// It also has the table's id, so that another table's mark isn't taken for a spoiled one.
 import crc
 import io
 import ./changes { Change, Position }
@@ -12,11 +13,12 @@ import ./outgoing { Outgoing, hold_outgoing }
 import ./pacing { Budget, record_bytes }
 import ./record
 import ./snapshot { Durable, Settings }
-import ./table_id { no_id }
+import ./table_id { TableId, no_id }
 
 const segment_prefix = "log."
 const spare_name = "log.spare"
 const mark_name = "committed"
+const max_mark_bytes = 16
 const bytes_freed_per_commit = 1 << 20
 
 // What the log has after position `base`.
@@ -34,11 +36,16 @@ pub fn has_segments(folder: io.Folder) -> Bool { not list_segments(folder).is_em
 
 // Makes a new table's mark. It's written under the draft's name, so that a crash can't leave a part
 // of one, which the next try couldn't tell from a user's file.
-pub fn create(folder: io.Folder) {
+pub fn create(folder: io.Folder, id: TableId) {
   claim if succeeds { io.Folder.rename(_, _, mark_name, true) returned _ }
 
   snapshot.remove_draft(folder)
-  folder.stage(mark_name, mark_bytes(0), at: snapshot.draft_name, durable: false)
+  folder.stage(
+    mark_name,
+    mark_bytes(Mark { id, position: 0 }),
+    at: snapshot.draft_name,
+    durable: false,
+  )
   folder.rename(snapshot.draft_name, mark_name)
 }
 
@@ -46,8 +53,8 @@ pub fn create(folder: io.Folder) {
 pub fn is_unused_mark(folder: io.Folder, name: Str) -> Bool {
   if name != mark_name { return false }
   found = folder.stat(name) else return false
-  found.kind is :file
-    and (found.size == 0 or (found.size <= mark_bytes(0).size and read_mark(folder) == 0))
+  if found.kind is not :file or found.size > max_mark_bytes { return false }
+  found.size == 0 or read_mark(folder)?.position == 0
 }
 
 // Changes nothing. The log is damaged if it ends before `known_committed`, or before its mark.
@@ -60,15 +67,7 @@ pub fn read(
   claim if succeeds { result.base == base and result.end() >= known_committed }
 
   budget = settings.budget
-  marked = (read_mark(folder) else 0) catch io.Error { reason: :missing, .. } {
-    // Earlier builds made the mark only when they first opened the log.
-    if settings.id != no_id or base > 0 or has_segments(folder) {
-      fail Damage { what: "the file `{mark_name}` is missing" }
-    }
-
-    0
-  }
-
+  marked = marked_position(folder, settings.id, base)
   var contents = Contents { base, changes: [], torn_bytes: 0, unsettled: none }
   for first in list_segments(folder).filter(first => first > base) {
     if first != contents.end() + 1 { fail missing_record(contents.end() + 1) }
@@ -79,7 +78,7 @@ pub fn read(
     }
 
     for piece in bytes.chunks(record_bytes) {
-      change = record.decode(piece, contents.end() + 1) else break
+      change = record.decode(piece, contents.end() + 1, settings.id) else break
       contents.changes.push(change)
     }
 
@@ -92,6 +91,22 @@ pub fn read(
 
   if contents.end() < max(marked, known_committed) { fail missing_record(contents.end() + 1) }
   contents
+}
+
+// Returns 0 if the mark says nothing.
+fn marked_position(folder: io.Folder, id: TableId, base: Position) -> Position {
+  found = read_mark(folder) catch io.Error { reason: :missing, .. } {
+    // Earlier builds made the mark only when they first opened the log.
+    if id == no_id and base == 0 and not has_segments(folder) { return 0 }
+    fail Damage { what: "the file `{mark_name}` is missing" }
+  }
+
+  mark = found else return 0
+  if mark.id != id {
+    fail Damage { what: "the file `{mark_name}` is another table's" }
+  }
+
+  mark.position
 }
 
 pub fn Contents.end(self) -> Position { @base + @changes.size }
@@ -108,6 +123,7 @@ pub type ChangeLog {
   pub readonly committed: Position,
   pub readonly position: Position,
   pub readonly added: ProofOnly<List<Change>> = proof_only([]),  // Since it was opened.
+  id: TableId,
   folder: read io.Folder,
   mark: io.File,
   segment: io.File? = none,
@@ -120,12 +136,18 @@ pub type ChangeLog {
   claim (@position - @base + @budget.segment_records()) * 40 <= @budget.bytes
 
 // Clears up after the last run, and commits whatever it left in doubt.
-pub fn open(folder: io.Folder, budget: Budget, contents: Contents, snapshot: Durable) -> ChangeLog {
+pub fn open(
+  folder: io.Folder,
+  settings: Settings,
+  contents: Contents,
+  snapshot: Durable,
+) -> ChangeLog {
   from folder
 
   require snapshot.start == contents.base
   claim if succeeds { result.position == contents.end() }
 
+  budget = settings.budget
   if contents.changes.size > budget.max_records() {
     fail Damage { what: "the log is longer than its budget allows" }
   }
@@ -146,9 +168,18 @@ pub fn open(folder: io.Folder, budget: Budget, contents: Contents, snapshot: Dur
 
   mark = folder.open_to_write(mark_name)
   end = contents.end()
-  write_mark(mark, end)
-  mark.resize(mark_bytes(end).size)  // A spoiled one may be longer.
-  ChangeLog { budget, base: contents.base, committed: end, position: end, folder, mark }
+  reached = Mark { id: settings.id, position: end }
+  write_mark(mark, reached)
+  mark.resize(mark_bytes(reached).size)  // A spoiled one may be longer.
+  ChangeLog {
+    budget,
+    base: contents.base,
+    committed: end,
+    position: end,
+    id: settings.id,
+    folder,
+    mark,
+  }
 }
 
 pub fn ChangeLog.has_room(self) -> Bool { @position - @base < @budget.max_records() }
@@ -160,7 +191,7 @@ pub fn ChangeLog.add(edit self, change: Change) {
 
   @position += 1
   @added = proof_only(@added + [change])
-  @pending.extend(record.encode(change, @position))
+  @pending.extend(record.encode(change, @position, @id))
 
   // A segment is on the disk before the next is begun, so only the last can be torn.
   if @position % @budget.segment_records() == 0 {
@@ -194,7 +225,7 @@ pub fn ChangeLog.commit(edit self) {
   @segment = segment
   @pending.clear()
   @committed = @position
-  write_mark(@mark, @committed)
+  write_mark(@mark, Mark { id: @id, position: @committed })
 }
 
 fn ChangeLog.free_deleted(edit self, bytes: Size) {
@@ -250,18 +281,25 @@ fn list_segments(folder: io.Folder) -> List<Position> {
     .sorted()
 }
 
-fn mark_bytes(position: Position) -> List<u8> {
+data Mark { id: TableId, position: Position }
+
+// The position, the id if the table has one, and a CRC-32C of both, all little-endian.
+fn mark_bytes(mark: Mark) -> List<u8> {
+  claim result.size <= max_mark_bytes
+
   var bytes = List<u8>()
-  bytes.put_le64(u64(position))
+  bytes.put_le64(u64(mark.position))
+  if mark.id != no_id { bytes.put_le32(mark.id.value) }
   bytes.put_le32(crc.crc32c(0, bytes))
   bytes
 }
 
-fn write_mark(mark: io.File, position: Position) { mark.write_at(0, mark_bytes(position)) }
+fn write_mark(file: io.File, mark: Mark) { file.write_at(0, mark_bytes(mark)) }
 
 // Returns none if the mark is empty, or a power failure has spoiled it.
-fn read_mark(folder: io.Folder) -> Position? {
+fn read_mark(folder: io.Folder) -> Mark? {
   bytes = folder.read(mark_name)
-  position = try Position.of(try bytes.le64(0))
-  if bytes == mark_bytes(position) { position } else { none }
+  id = if bytes.size == max_mark_bytes { TableId { value: bytes.load_le32(8) } } else { no_id }
+  mark = Mark { id, position: try Position.of(try bytes.le64(0)) }
+  if bytes == mark_bytes(mark) { mark } else { none }
 }

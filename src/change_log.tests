@@ -1,7 +1,6 @@
 import file_details
 import system { FakeDisk }
 import ./replay { Image }
-import ./table_id { TableId }
 
 with Fs, Disk, FileInfo, FileControl = FakeDisk.new()
 
@@ -22,13 +21,13 @@ fn snapshot_at(folder: io.Folder, start: Position) -> Durable {
 }
 
 fn reopen(folder: io.Folder) -> ChangeLog {
-  open(folder, settings.budget, read(folder, settings, 0, 0), snapshot_at(folder, 0))
+  open(folder, settings, read(folder, settings, 0, 0), snapshot_at(folder, 0))
 }
 
 fn increments(count: Size) -> List<Change> { List.filled_by(count, n => Change.increment(0, n)) }
 
 fn log_of(folder: io.Folder, count: Size) -> ChangeLog {
-  create(folder)
+  create(folder, some_id)
   var log = reopen(folder)
   for change in increments(count) { log.add(change) }
   log.commit()
@@ -49,7 +48,7 @@ test "a torn end is dropped, and the log carries on from before it" {
 
   // The write of records 5 and 6 was cut off, and only its second part reached the disk.
   file = io.open_to_write("d/log.000000000004")
-  file.write_at(2 * record_bytes, record.encode(:increment(0, 99), 6))
+  file.write_at(2 * record_bytes, record.encode(:increment(0, 99), 6, some_id))
   expect read(folder, settings, 0, 0).torn_bytes == 80
 
   var log = reopen(folder)
@@ -122,7 +121,7 @@ test "a mark with a damaged byte isn't believed, and one that can't be read is a
   folder = open_folder()
   _ = log_of(folder, 2)
   var mark = io.read("d/committed")
-  mark[each(0..12)] ^= 1
+  mark[each(0..16)] ^= 1
   io.save("d/committed", mark)
   expect read(folder, settings, 0, 0).changes == increments(2)
 
@@ -145,7 +144,7 @@ test "segments from a table with another budget are reported" {
 test "a log that's longer than two laps isn't opened" {
   folder = open_folder()
   _ = log_of(folder, 24)
-  io.save("d/log.000000000025", record.encode(:increment(0, 24), 25))
+  io.save("d/log.000000000025", record.encode(:increment(0, 24), 25, some_id))
   expect reopen(folder) fails Damage { what: "the log is longer than its budget allows" }
 }
 
@@ -188,12 +187,11 @@ test "a deleted segment is freed by the next commit, unless a backup links to it
 
 test "a commit frees as much of the deleted segments as it writes, even if that's a lot" {
   folder = open_folder()
-  large = Budget { bytes: 36 << 20 }
-  create(folder)
-  var log =
-    open(folder, large, read(folder, with_budget(large.bytes), 0, 0), snapshot_at(folder, 0))
-  for change in increments(large.lap_records()) { log.add(change) }
-  log.trim(snapshot_at(folder, large.lap_records()))
+  large = with_budget(36 << 20)
+  create(folder, some_id)
+  var log = open(folder, large, read(folder, large, 0, 0), snapshot_at(folder, 0))
+  for change in increments(large.budget.lap_records()) { log.add(change) }
+  log.trim(snapshot_at(folder, large.budget.lap_records()))
 
   free_before = Fs.free_bytes
   for change in increments(100_000) { log.add(change) }

@@ -69,6 +69,18 @@ test "another table's log isn't replayed as this one's" {
   })
 }
 
+test "nor is one that comes with its mark" {
+  scenarios.run(main.main, autostart: false, () => {
+    for folder in ["t", "other"] { create(folder) }
+    fill("other", 2, 77)
+    for name in ["log.000000000001", "committed"] { io.copy_file("other/{name}", "t/{name}") }
+    expect run_command("dump t") == CommandResult {
+      exit_code: 3,
+      stderr: "subtable: the table is damaged: the file `committed` is another table's\n",
+    }
+  })
+}
+
 test "whichever files a copy lacks beside the snapshot, it's the whole table or it's damaged" {
   set_time_limit(120s)
   scenarios.run(main.main, autostart: false, () => {

@@ -379,23 +379,55 @@ const unused_files: List<(Text, Text)> = [
   ),
 ]
 
+// The same two tables as this build writes them, with the id 0x12345678.
+const saved_files_with_id: List<(Text, Text)> = [
+  (
+    "snapshot",
+    "53554232785634126801000000000000010000000000000004000000000000000200000000000000ab9d1e80"
+      + "05000000000000000b000000000000000f00000000000000a26eb8c0"
+      + "07000000000000000b00000000000000070000000000000097b58b45",
+  ),
+  (
+    "log.000000000005",
+    "0200000000000000000000000a0000000000000000000000000000000000000000000000f727df5c",
+  ),
+  (
+    "log.000000000006",
+    "030000000000000000000000160000000000000001000000000000000b00000000000000a324fc03",
+  ),
+  (
+    "log.000000000007",
+    "010000000200000000000000210000000000000000000000000000000000000000000000faf4c0b6",
+  ),
+  ("committed", "070000000000000078563412f9cf4147"),
+]
+
+const unused_files_with_id: List<(Text, Text)> = [
+  (
+    "snapshot",
+    "535542327856341268010000000000000100000000000000000000000000000000000000000000000ecb62d4",
+  ),
+  ("committed", "00000000000000007856341269e314d1"),
+]
+
 fn write_saved_files(folder: Str, files: [(Text, Text)] = saved_files) {
   for (name, hex) in files {
     write_file("{folder}/{name}", codec.from_hex(hex) else panic("the sample isn't hex"))
   }
 }
 
-test "the layout of every file of an earlier build's table stays as it is" {
+test "the layout of every file stays as it is, with an id or without" {
   scenarios.run(main, autostart: false, () => {
-    write_saved_files("saved")
+    (unused, saved) = each((unused_files, saved_files), (unused_files_with_id, saved_files_with_id))
+    write_saved_files("saved", saved)
     expect run_command("dump saved") == CommandResult { stdout: "0 +22 15\n1 +11 7\n2 +33 0\n" }
 
-    write_saved_files("t", unused_files)
+    write_saved_files("t", unused)
     _ = run_command(
       "apply t",
       input: "join +11\njoin +22\nincrement 0 5\nincrement 1 7\nincrement 0 10\nswap 0 1\njoin +33\n",
     )
-    for (name, _) in saved_files {
+    for (name, _) in saved {
       expect read_file_bytes("t/{name}") == read_file_bytes("saved/{name}")
     }
   })

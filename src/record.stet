@@ -1,9 +1,10 @@
 // A log record, which is one change in 40 bytes: a 32-bit kind, four 64-bit fields and a CRC-32C,
-// all little-endian. The checksum also covers the record's position, so a record that turns up in
-// the wrong place isn't taken for a good one.
+// all little-endian. The checksum starts from the table's id and also covers the record's position,
+// so a record that turns up in the wrong table or the wrong place isn't taken for a good one.
 import crc
 import ./changes { Change, Count, Half, Id, PhoneNumber, Position }
 import ./pacing { record_bytes }
+import ./table_id { TableId }
 
 const join_kind: u32 = 1
 const increment_kind: u32 = 2
@@ -17,8 +18,8 @@ const checksum_at = 36
 
 pub type Record = [u8; record_bytes]
 
-pub fn encode(change: Change, position: Position) -> Record {
-  claim decode(result, position) == change
+pub fn encode(change: Change, position: Position, table_id: TableId) -> Record {
+  claim decode(result, position, table_id) == change
 
   var record: Record = match change {
     :join(id, number) => with_fields(join_kind, id, number, 0, 0)
@@ -31,7 +32,7 @@ pub fn encode(change: Change, position: Position) -> Record {
     :refusal => with_fields(refusal_kind, 0, 0, 0, 0)
   }
 
-  record.store_le32(checksum_at, checksum(record[..checksum_at], position))
+  record.store_le32(checksum_at, checksum(record[..checksum_at], position, table_id))
   record
 }
 
@@ -45,10 +46,14 @@ fn with_fields(kind: u32, a: Count, b: Count, c: Count, d: Count) -> Record {
   record
 }
 
-// Returns none unless this is a whole, undamaged record that was written for this position.
-pub fn decode(record: [u8], position: Position) -> Change? {
+// Returns none unless this is a whole, undamaged record that was written for this position of
+// this table.
+pub fn decode(record: [u8], position: Position, table_id: TableId) -> Change? {
   if record.size != record_bytes { return none }
-  if record.load_le32(checksum_at) != checksum(record[..checksum_at], position) { return none }
+  if record.load_le32(checksum_at) != checksum(record[..checksum_at], position, table_id) {
+    return none
+  }
+
   id = try Id.of(record.load_le64(4))
   value = record.load_le64(12)
   kind = record.load_le32(0)
@@ -69,6 +74,6 @@ pub fn decode(record: [u8], position: Position) -> Change? {
   )
 }
 
-fn checksum(body: [u8], position: Position) -> u32 {
-  crc.crc32c(crc.crc32c(0, u64(position).le_bytes()), body)
+fn checksum(body: [u8], position: Position, table_id: TableId) -> u32 {
+  crc.crc32c(crc.crc32c(table_id.value, u64(position).le_bytes()), body)
 }

@@ -13,10 +13,10 @@ pub data NotEmpty {}
 // Makes an empty table. The caller holds the folder's lock.
 pub fn create(folder: io.Folder, settings: Settings) {
   // The snapshot makes it a table, which would be damaged without its mark.
-  claim before Draft.publish(_, _) { change_log.create(folder) returned _ }
+  claim before Draft.publish(_, _) { change_log.create(folder, settings.id) returned _ }
 
   check_empty(folder)
-  change_log.create(folder)
+  change_log.create(folder, settings.id)
   _ = snapshot.begin(folder, settings, 0, 0).publish(committed: 0)
 }
 
@@ -99,7 +99,7 @@ pub fn repair(folder: io.Folder, recovered: Recovery) -> ChangeLog {
   claim before snapshot.settle(_, saved) { saved == recovered.saved }
 
   durable = snapshot.settle(folder, recovered.saved)
-  change_log.open(folder, recovered.saved.settings.budget, recovered.log, durable)
+  change_log.open(folder, recovered.saved.settings, recovered.log, durable)
 }
 
 // The caller holds the folder's lock for as long as it has the store.
