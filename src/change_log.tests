@@ -117,6 +117,19 @@ test "whatever the mark held, once the log is opened, losing a committed record 
   expect read(folder, settings, 0, 0) fails Damage(e) and e == missing_record(2)
 }
 
+test "a mark that was emptied by hand doesn't come back with a power failure once it's been used" {
+  folder = open_folder()
+  _ = log_of(folder, 2)
+  unfit = each(Mark { id: some_id, position: 3 }, Mark { id: no_id, position: 2 })
+  io.save("d/committed", mark_bytes(unfit))
+  expect read(folder, settings, 0, 0) fails Damage { .. }
+
+  io.open_to_write("d/committed").resize(0)
+  _ = reopen(folder)
+  Disk.restart(each(0..10))
+  expect read(open_folder(), settings, 0, 0).changes == increments(2)
+}
+
 test "a mark with a damaged byte isn't believed, and one that can't be read is an error" {
   folder = open_folder()
   _ = log_of(folder, 2)
