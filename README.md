@@ -211,7 +211,7 @@ for its replies. On that machine:
   75 ms at 4.2 and 105 to 160 ms at 8.4. No limit is set on how long an update may wait.
 - **Those who have left keep their rows,** in memory and in each snapshot. So every `join` makes the
   table larger, where a `rejoin` doesn't.
-- **The file `committed` isn't synced,** which saves a second sync in each commit. Damage to the end
+- **A commit doesn't sync the file `committed`,** which saves a second sync in each. Damage to the end
   of the log is reported only as far as the position in that file, and a power failure can leave it
   behind or spoil it. Damage past it is then taken for a torn end, and dropped with all that
   follows, even positions that were answered. That takes both faults at once.

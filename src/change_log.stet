@@ -1,7 +1,7 @@
 // The log on disk: segments named for their first position, such as log.000000000001.
 //
 // Beside them is the commit mark, which is the last position known to have been committed. It's
-// written after each commit and never synced, so it may be behind, but never ahead. It tells the
+// written after each commit with no sync, so it may be behind, but never ahead. It tells the
 // torn end of a commit that never finished, which is dropped, from damage, which is reported.
 // Without it, nothing would show that the end of the log is missing, so it's there from the start.
 // It also has the table's id, so that another table's mark isn't taken for a spoiled one.
@@ -40,13 +40,7 @@ pub fn create(folder: io.Folder, id: TableId) {
   claim if succeeds { io.Folder.rename(_, _, mark_name, true) returned _ }
 
   snapshot.remove_draft(folder)
-  folder.stage(
-    mark_name,
-    mark_bytes(Mark { id, position: 0 }),
-    at: snapshot.draft_name,
-    durable: false,
-  )
-  folder.rename(snapshot.draft_name, mark_name)
+  replace_mark(folder, Mark { id, position: 0 }, snapshot.draft_name)
 }
 
 // Whether this file is a mark that's empty or at position 0, so that replacing it loses nothing.
@@ -166,11 +160,16 @@ pub fn open(
   // A run has synced the rest, unless they're copies.
   for first in list_segments(folder) { folder.sync(segment_name(first)) }
 
-  mark = folder.open_to_write(mark_name)
+  // Writing over a mark that says nothing wouldn't do. A spoiled one may be too long, and a power
+  // failure could bring back what an emptied one used to say.
   end = contents.end()
   reached = Mark { id: settings.id, position: end }
+  if not folder.exists(mark_name) or read_mark(folder) is none {
+    replace_mark(folder, reached, spare_name)
+  }
+
+  mark = folder.open_to_write(mark_name)
   write_mark(mark, reached)
-  mark.resize(mark_bytes(reached).size)  // A spoiled one may be longer.
   ChangeLog {
     budget,
     base: contents.base,
@@ -295,6 +294,11 @@ fn mark_bytes(mark: Mark) -> List<u8> {
 }
 
 fn write_mark(file: io.File, mark: Mark) { file.write_at(0, mark_bytes(mark)) }
+
+fn replace_mark(folder: io.Folder, mark: Mark, temporary_name: Str) {
+  folder.stage(mark_name, mark_bytes(mark), at: temporary_name, durable: false)
+  folder.rename(temporary_name, mark_name)
+}
 
 // Returns none if the mark is empty, or a power failure has spoiled it.
 fn read_mark(folder: io.Folder) -> Mark? {

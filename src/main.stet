@@ -26,8 +26,8 @@ claim never uses io.Folder.remove except [
   snapshot.remove_draft,
 ]
 
-// Nor is one cut short, but for a deleted one. Opening the log cuts just its mark.
-claim never uses io.File.resize except [outgoing.Outgoing.cut_to, change_log.open]
+// Nor is one cut short, but for a deleted one.
+claim never uses io.File.resize except [outgoing.Outgoing.cut_to]
 
 // The only snapshot that's taken to be durable without being published is the one found at startup.
 claim never uses snapshot.settle except [store.repair]
