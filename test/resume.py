@@ -88,7 +88,7 @@ def check_slips():
 
 
 def check_each_start():
-    """Tries every P on short files. The program itself says which of their lines take a position."""
+    """Tries every P on short files. The program's replies say which lines take a position."""
     position = 5
     for count, ending in itertools.product(range(5), [b"", b"get 0", b"join +9", b"a" * 2000]):
         lines = LINES[:count] + [ending]
@@ -117,7 +117,8 @@ def check_bad_arguments():
     for arguments in [[], good[:1], good[:2], good + [""], good + ["8"]]:
         expect_refusal("bad", *arguments)
 
-    misspelled = ["", "00", "08", "010", "0x8", "+8", "-0", " 8", "8 ", "8\n", "8.0", "4+4", "P", "８"]
+    misspelled = ["", "00", "08", "010", "0x8", "+8", "-0", " 8", "8 ", "8\n", "8.0", "4+4"]
+    misspelled += ["P", "８"]
     for start in misspelled + [str(2**bits + 8) for bits in (31, 32, 63, 64, 200)]:
         expect_refusal("bad", "bad", "requests", start)
 
