@@ -6,6 +6,9 @@
   rejoin first.
 - Has recovery "nothing to do" for a move of 0? It goes by position, as for an increment of 0: the
   move is `already there` only if both its subscribers were copied after it.
+- May the program have more access, to sync a link in a name such as `srv/current/../new/t`? The
+  ticket asks for a link "wherever in the name" it stands, but with such a `..` the present access
+  denies that sync, as it does for a link to a link. So rule 1 gives both as its limit.
 
 ## Rules that must always hold
 1. A position that a client has been told, in `ready`, `ok` or `refused`, is never lost or given out

@@ -211,9 +211,9 @@ for its replies. On that machine:
   75 ms at 4.2 and 105 to 160 ms at 8.4. No limit is set on how long an update may wait.
 - **Those who have left keep their rows,** in memory and in each snapshot. So every `join` makes the
   table larger, where a `rejoin` doesn't.
-- **A commit doesn't sync the file `committed`,** which saves a second sync in each. Damage to the end
-  of the log is reported only as far as the position in that file, and a power failure can leave it
-  behind or spoil it. Damage past it is then taken for a torn end, and dropped with all that
+- **A commit doesn't sync the file `committed`,** which saves a second sync in each. Damage to the
+  end of the log is reported only as far as the position in that file, and a power failure can leave
+  it behind or spoil it. Damage past it is then taken for a torn end, and dropped with all that
   follows, even positions that were answered. That takes both faults at once.
 - **Some links are out of the program's reach.** It syncs each link in the name that it's given, as
   `current` is in `srv/current/t`. But its access ends with that name and the table's real path. So
@@ -303,13 +303,13 @@ Recovery reports damage, and serves nothing, unless:
 - No position that was answered is lost or repeated after a crash, even in a table that was just
   copied, or is named by a link that was just repointed (see Limits).
 - Resuming by position, and the script for it, with its refusals, time and memory.
-- An incomplete copy, or a mixture of two tables' files, is the whole table or is reported as damaged.
+- An incomplete copy, or a mixture of two tables' files, is the whole table or is damaged.
 - A crash never makes a table look damaged, and an interrupted `create` can be run again.
 - Telling a torn end of the log from damage.
 - The report, permissions, and that the files' layout doesn't change.
 - Memory and the files don't grow as numbers change hands.
 
 The tests compare with a plain model, simulate kills, power failures and a failing disk at each file
-operation, damage each file, mix two tables' files, run two commands at once, kill the built program at random, and run a
-million subscribers through it. No test limits how long an update waits. Those times were measured by
-hand, as was the memory for a line of 1 GB, which is under 1 MB.
+operation, damage each file, mix two tables' files, run two commands at once, kill the built program
+at random, and run a million subscribers through it. No test limits how long an update waits. Those
+times were measured by hand, as was the memory for a line of 1 GB, which is under 1 MB.
