@@ -2,15 +2,9 @@
 import codec
 import io
 import server/scenarios { CommandResult, run_command, write_file }
-import ./main
+import ./scenes { damaged, files_in, small_options, with_no_table, with_table }
 
 with scenarios
-
-type Files = List<(Text, List<u8>)>
-
-fn files_in(folder: Str) -> Files {
-  io.list_names("./{folder}").map(name => (name, io.read("./{folder}/{name}")))
-}
 
 // Brings a table to the position, with charges of this amount. A segment is 2 records, and a lap 8.
 fn fill(folder: Str, position: Size, amount: Int) {
@@ -35,7 +29,7 @@ const earlier_snapshot =
 
 fn create(folder: Str, build: Build = :this) {
   if build is :this {
-    expect run_command("create {folder} --log-budget 720 --section-rows 1").exit_code == 0
+    expect run_command("create {folder} {small_options}").exit_code == 0
   } else {
     write_hex("{folder}/snapshot", earlier_snapshot)
   }
@@ -59,28 +53,22 @@ fn expect_whole_or_damaged(folder: Str, original: Str) {
 }
 
 test "another table's log isn't replayed as this one's" {
-  scenarios.run(main.main, autostart: false, () => {
+  with_no_table(() => {
     lines = "join +1\njoin +2\nincrement 0 5\n"
     for folder in ["t", "other"] { _ = run_command("create {folder}") }
     _ = run_command("apply t", input: lines)
     _ = run_command("apply other", input: lines + "increment 1 77\n")
     io.copy_file("other/log.000000000001", "t/log.000000000001")
-    expect run_command("dump t") == CommandResult {
-      exit_code: 3,
-      stderr: "subtable: the table is damaged: log record 1 is missing or damaged\n",
-    }
+    expect run_command("dump t") == damaged("log record 1 is missing or damaged")
   })
 }
 
 test "nor is one that comes with its mark" {
-  scenarios.run(main.main, autostart: false, () => {
+  with_no_table(() => {
     for folder in ["t", "other"] { create(folder) }
     fill("other", 2, 77)
     for name in ["log.000000000001", "committed"] { io.copy_file("other/{name}", "t/{name}") }
-    expect run_command("dump t") == CommandResult {
-      exit_code: 3,
-      stderr: "subtable: the table is damaged: the file `committed` is another table's\n",
-    }
+    expect run_command("dump t") == damaged("the file `committed` is another table's")
   })
 }
 
@@ -102,8 +90,7 @@ const old_log = "010000000000000000000000070000000000000000000000000000000000000
   + "02000000010000000000000003000000000000000000000000000000000000000000000019593735"
 
 test "an earlier build's log opens in its own table, with a mark, and in no new table" {
-  scenarios.run(main.main, autostart: false, () => {
-    _ = run_command("create t")
+  with_table(options: "", () => {
     _ = run_command("apply t", input: "join +1\njoin +2\nincrement 0 5\n")
     write_hex("t/log.000000000001", old_log)
     expect run_command("dump t").exit_code == 3
@@ -123,7 +110,7 @@ test "an earlier build's log opens in its own table, with a mark, and in no new 
 
 test "whichever files a copy lacks beside the snapshot, it's the whole table or it's damaged" {
   set_time_limit(120s)
-  scenarios.run(main.main, autostart: false, () => {
+  with_no_table(() => {
     create("t")
     fill("t", each(0, 3, 6, 13), 5)
     for (name, bytes) in files_in("t") {
@@ -136,7 +123,7 @@ test "whichever files a copy lacks beside the snapshot, it's the whole table or 
 
 test "any mixture of two tables' files is the table whose snapshot it has, or is damaged" {
   set_time_limit(120s)
-  scenarios.run(main.main, autostart: false, () => {
+  with_no_table(() => {
     (my_build, their_build) =
       each<(Build, Build)>((:this, :this), (:this, :earlier), (:earlier, :this))
     create("mine", my_build)

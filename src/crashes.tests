@@ -4,7 +4,7 @@ import io
 import server/scenarios {
   CommandResult, check_all_or_nothing, check_concurrent, power_loss, run_command,
 }
-import ./main
+import ./scenes { files_in, recovered_position, send, with_no_table, with_table }
 
 with scenarios
 
@@ -41,21 +41,10 @@ const requests: List<Text> = [
 const final_table = "0 +44 137\n1 +11 2\n2 +33 52\n3 +22 64\n"
 
 fn with_busy_table(scene: fn()) {
-  scenarios.run(main.main, autostart: false, () => {
-    expect run_command("create t --log-budget 720 --section-rows 1").exit_code == 0
+  with_table(() => {
     expect run_command("apply t", input: earlier).exit_code == 0
     scene()
   })
-}
-
-fn send(lines: [Text]) -> CommandResult {
-  run_command("apply t", input: lines.map(line => "{line}\n").join(""))
-}
-
-fn recovered_position() -> Int {
-  recovered = run_command("recover t")
-  expect recovered.exit_code == 0
-  recovered.stdout.words().last()?.to_int() else panic("the report ends with a position")
 }
 
 // Does what README.md tells a client to do after a crash, and checks where that leads.
@@ -91,8 +80,7 @@ test "the same holds if recovery is interrupted too" {
 
 test "whatever fails while an empty table refuses every line, no answered position is lost" {
   set_time_limit(120s)
-  scenarios.run(main.main, autostart: false, () => {
-    _ = run_command("create t --log-budget 360")
+  with_table(options: "--log-budget 360", () => {
     lines = List<Text>.filled(10, "swap 0 1")  // That's enough for two snapshots, of no sections.
     interrupted = simulate(() => send(lines))
     power_loss()
@@ -106,8 +94,7 @@ test "whatever fails while an empty table refuses every line, no answered positi
 }
 
 test "a client that has lost a refusal doesn't repeat an increment" {
-  scenarios.run(main.main, autostart: false, () => {
-    _ = run_command("create t")
+  with_table(options: "", () => {
     lines: List<Text> = ["join +1", "join +1", "increment 0 5"]
     _ = send(lines)
     _ = send(lines[recovered_position()..])
@@ -120,7 +107,7 @@ test "whatever fails, a swap is made whole or not at all" {
 }
 
 test "whatever fails while a table is created, it's there or can be created again" {
-  scenarios.run(main.main, autostart: false, () => {
+  with_no_table(() => {
     _ = simulate(() => run_command("create t"))
     again = run_command("create t")
     expect again.exit_code == 0 or again.stderr == "subtable: that folder isn't empty\n"
@@ -132,7 +119,7 @@ test "whatever fails while a table is created, it's there or can be created agai
 
 test "that holds if the second try is interrupted too" {
   set_time_limit(120s)
-  scenarios.run(main.main, autostart: false, () => {
+  with_no_table(() => {
     // The first try got as far as its mark and a part of its draft.
     _ = run_command("create t")
     io.remove("t/snapshot")
@@ -209,7 +196,7 @@ fn expect_durable_after(command: Str, name: Str, real: Path, unsettled: Path) {
 
 test "however a folder is named, each command makes the whole of its real name durable" {
   set_time_limit(120s)
-  scenarios.run(main.main, autostart: false, () => {
+  with_no_table(() => {
     io.make_private_folders("top/deep/t")
     io.make_folders("links")
     file_details.make_symlink("../top/deep/t", "links/t")
@@ -236,7 +223,7 @@ test "however a folder is named, each command makes the whole of its real name d
 }
 
 test "that holds for the working folder too" {
-  scenarios.run(main.main, autostart: false, () => {
+  with_no_table(() => {
     io.remove_tree("data")  // Every scene begins with this folder.
     expect_durable_after(each("create", "apply", "recover"), each(".", "./"), "/here", "/here")
   })
@@ -277,7 +264,7 @@ test "a position isn't given out again when a link in the middle of the name was
 
 test "whichever part of a name isn't on the disk yet, each command makes the name last" {
   set_time_limit(120s)
-  scenarios.run(main.main, autostart: false, () => {
+  with_no_table(() => {
     folders: List<Path> = ["a/b", "c/d", "e", "real/t"]
     for folder in folders { io.make_private_folders(folder) }
     file_details.make_symlink("../../c", "a/b/first")
@@ -302,7 +289,7 @@ test "whichever part of a name isn't on the disk yet, each command makes the nam
 }
 
 test "a table can be used below a folder that its user may pass through, but not read" {
-  scenarios.run(main.main, autostart: false, () => {
+  with_no_table(() => {
     expect run_command("create top/deep/t").exit_code == 0
     file_details.chmod(each<Path>("top", "top/deep"), 0o100)
     expect run_command("apply top/deep/t", input: "join +11\n").exit_code == 0
@@ -325,10 +312,6 @@ fn do_harm(path: Path, harm: Harm) {
   io.save(path, bytes)
 }
 
-fn table_files() -> List<(Text, List<u8>)> {
-  io.list_names("t").map(name => (name, io.read("t/{name}")))
-}
-
 test "whatever happens to one file, the table is recovered exactly or reported as damaged" {
   set_time_limit(120s)
   with_busy_table(() => {
@@ -336,13 +319,13 @@ test "whatever happens to one file, the table is recovered exactly or reported a
     table_before = run_command("dump t")
     names = io.list_names("t")
     do_harm("t/{names[each(0..names.size)]}", each(Harm.all))
-    harmed = table_files()
+    harmed = files_in("t")
 
     recovered = run_command("recover t")
     if recovered.exit_code == 0 {
       expect run_command("dump t") == table_before
     } else {
-      expect recovered.exit_code == 3 and table_files() == harmed
+      expect recovered.exit_code == 3 and files_in("t") == harmed
     }
   })
 }

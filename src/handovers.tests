@@ -1,25 +1,13 @@
 // The real main, as numbers change hands.
 import server/scenarios { CommandResult, check_concurrent, power_loss, run_command }
-import ./main
+import ./scenes { expect_replies, expected_request, ready_position, send, with_table }
 
 with scenarios
 
 const bad_number = "a number is + and 1 to 15 digits, of which the first isn't 0"
 
-pub const expected_request =
-  "expected join NUMBER, increment ID AMOUNT, swap ID ID, renumber ID NUMBER, leave ID, "
-    + "rejoin ID NUMBER, move ID ID AMOUNT or get ID"
-
-// Each exchange is a request and its reply.
-pub fn expect_replies(ready: Int, exit_code: Int, exchanges: [(Text, Text)]) {
-  ran = run_command("apply t", input: exchanges.map(((request, _)) => "{request}\n").join(""))
-  expect ran.stdout == "ready {ready}\n" + exchanges.map(((_, reply)) => "{reply}\n").join("")
-  expect ran.exit_code == exit_code
-}
-
 test "numbers change hands, and each refusal gives the first reason that applies" {
-  scenarios.run(main.main, autostart: false, () => {
-    expect run_command("create t") == CommandResult {}
+  with_table(options: "", () => {
     expect_replies(ready: 0, exit_code: 0, exchanges: [
       ("join +4411", "ok 1 subscriber 0"),
       ("join +4422", "ok 2 subscriber 1"),
@@ -63,8 +51,7 @@ test "numbers change hands, and each refusal gives the first reason that applies
 }
 
 test "recovery follows a number through many hands in one snapshot, and reports by id" {
-  scenarios.run(main.main, autostart: false, () => {
-    expect run_command("create t --log-budget 720 --section-rows 1") == CommandResult {}
+  with_table(() => {
     expect_replies(ready: 0, exit_code: 1, exchanges: [
       ("join +4411", "ok 1 subscriber 0"),
       ("join +4422", "ok 2 subscriber 1"),
@@ -154,20 +141,15 @@ const handovers: List<Text> = [
 ]
 
 fn with_full_lap(scene: fn()) {
-  scenarios.run(main.main, autostart: false, () => {
-    expect run_command("create t --log-budget 720 --section-rows 1").exit_code == 0
+  with_table(() => {
     expect run_command("apply t", input: earlier).exit_code == 0
     scene()
   })
 }
 
-pub fn send(lines: [Text]) -> CommandResult {
-  run_command("apply t", input: lines.map(line => "{line}\n").join(""))
-}
-
 fn resume_after(answered: Int) {
   power_loss()
-  ready = send([]).stdout.words().last()?.to_int() else panic("apply wasn't ready")
+  ready = ready_position()
   expect ready >= 8 + answered
 
   _ = send(handovers[ready - 8..])

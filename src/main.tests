@@ -6,24 +6,9 @@ import server/scenarios {
   CommandResult, becomes_true, main_host, read_file_bytes, remove_file, run_command, set_disk_fault,
   start_command, write_file,
 }
+import ./scenes { damaged, expected_request, stopped, with_no_table, with_table }
 
 with scenarios
-
-// Runs a scene that starts with an empty table in the folder t.
-fn with_table(scene: fn()) {
-  scenarios.run(main, autostart: false, () => {
-    expect run_command("create t --log-budget 720 --section-rows 1") == CommandResult {}
-    scene()
-  })
-}
-
-fn stopped(exit_code: Int, message: Str) -> CommandResult {
-  CommandResult { exit_code, stderr: "subtable: {message}\n" }
-}
-
-const expected_request =
-  "expected join NUMBER, increment ID AMOUNT, swap ID ID, renumber ID NUMBER, leave ID, "
-    + "rejoin ID NUMBER, move ID ID AMOUNT or get ID"
 
 const in_use = stopped(2, "the table is in use by another command")
 
@@ -62,8 +47,7 @@ test "a refusal takes a position, unless it's of a get or an unfinished line, an
 }
 
 test "a run's refusals outlast it, and recovery reports them" {
-  scenarios.run(main, autostart: false, () => {
-    _ = run_command("create t")
+  with_table(options: "", () => {
     ran = run_command(
       "apply t",
       input: "join +1\njoin +1\nincrement 0 5\nget 0\nget 7\nget\n\nswap 0 0\nincrement 0 1",
@@ -121,7 +105,7 @@ test "a line of more than 1,024 bytes is refused whatever it holds, and the next
 }
 
 test "refusals carry a snapshot to its end, and the next run goes on from the last of them" {
-  scenarios.run(main, autostart: false, () => {
+  with_no_table(() => {
     _ = run_command("create s --log-budget 360 --section-rows 1")
     mixed = "join +4411\njoin +4422\nincrement 0 5\nincrement 2 1\njoin +4422\nswap 0 1\n"
     ran = run_command("apply s", input: mixed + "increment 1 7\n" + "swap 0 2\n".repeat(13))
@@ -146,8 +130,7 @@ test "refusals carry a snapshot to its end, and the next run goes on from the la
 
 fn file_operations_for(lines: Str) -> Int {
   var count = 0
-  scenarios.run(main, autostart: false, () => {
-    _ = run_command("create t")
+  with_table(options: "", () => {
     _ = run_command("apply t", input: "join +11\n")
     main_host().edit_disk(disk => { count -= disk.changes_tried })
     _ = run_command("apply t", input: lines)
@@ -303,7 +286,7 @@ test "a damaged table is reported, and left as it is" {
     log[12] ^= 1
     write_file("t/log.000000000001", log)
     expect run_command(each("apply t", "recover t", "dump t"), input: "join +33\n")
-      == stopped(3, "the table is damaged: log record 1 is missing or damaged")
+      == damaged("log record 1 is missing or damaged")
     expect read_file_bytes("t/log.000000000001") == log
   })
 }
@@ -312,12 +295,11 @@ test "a table that has lost its snapshot is reported as damaged" {
   with_table(() => {
     _ = run_command("apply t", input: "join +11\n")
     remove_file("t/snapshot")
-    expect run_command(each("apply t", "recover t", "dump t"))
-      == stopped(3, "the table is damaged: the snapshot is missing")
+    expect run_command(each("apply t", "recover t", "dump t")) == damaged("the snapshot is missing")
   })
 }
 
-const lacks_mark = stopped(3, "the table is damaged: the file `committed` is missing")
+const lacks_mark = damaged("the file `committed` is missing")
 
 test "a copy of just a new table's snapshot isn't taken for an empty table" {
   with_table(() => {
@@ -342,8 +324,7 @@ test "damage is still reported after recovery has met a mark that's too long" {
     write_file("t/committed", "longer than any mark")
     _ = run_command("apply t", input: "join +11\n")
     write_file("t/log.000000000001", "rubbish")
-    expect run_command("recover t")
-      == stopped(3, "the table is damaged: log record 1 is missing or damaged")
+    expect run_command("recover t") == damaged("log record 1 is missing or damaged")
   })
 }
 
@@ -417,7 +398,7 @@ fn write_saved_files(folder: Str, files: [(Text, Text)] = saved_files) {
 }
 
 test "the layout of every file stays as it is, with an id or without" {
-  scenarios.run(main, autostart: false, () => {
+  with_no_table(() => {
     (unused, saved) = each((unused_files, saved_files), (unused_files_with_id, saved_files_with_id))
     write_saved_files("saved", saved)
     expect run_command("dump saved") == CommandResult { stdout: "0 +22 15\n1 +11 7\n2 +33 0\n" }
@@ -434,7 +415,7 @@ test "the layout of every file stays as it is, with an id or without" {
 }
 
 test "an earlier build's table may lack its mark only with no log and its snapshot at position 0" {
-  scenarios.run(main, autostart: false, () => {
+  with_no_table(() => {
     write_saved_files("unused", unused_files)
     expect run_command("dump unused") == CommandResult {}
     expect run_command("apply unused", input: "join +1\nget 0\n").stdout
@@ -449,7 +430,7 @@ test "an earlier build's table may lack its mark only with no log and its snapsh
 
 test "whatever fails as an earlier build's table is first used, it doesn't look damaged" {
   set_time_limit(120s)
-  scenarios.run(main, autostart: false, () => {
+  with_no_table(() => {
     write_saved_files("t", unused_files)
     io.sync_tree("t")
     interrupted = simulate(() => run_command("apply t", input: "join +1\n"))
@@ -471,7 +452,7 @@ test "making an empty mark accepts whatever log is there" {
 }
 
 test "a table that an earlier build left in a crash takes the new updates" {
-  scenarios.run(main, autostart: false, () => {
+  with_no_table(() => {
     write_saved_files("t")
     write_file("t/log.000000000008", "torn")
     write_file("t/snapshot.partial", "SUBSNAP1")
@@ -483,7 +464,7 @@ test "a table that an earlier build left in a crash takes the new updates" {
 }
 
 test "a table from an earlier build takes moves" {
-  scenarios.run(main, autostart: false, () => {
+  with_no_table(() => {
     write_saved_files("t")
     expect run_command("apply t", input: "move +22 2 all\nmove 1 0 3\n").stdout
       == "ready 7\nok 8 moved 15\nok 9 moved 3\n"

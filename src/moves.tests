@@ -2,16 +2,14 @@
 import server/scenarios {
   CommandResult, check_all_or_nothing, check_concurrent, power_loss, run_command,
 }
-import ./handovers { expect_replies, expected_request, send }
-import ./main
+import ./scenes { expect_replies, expected_request, ready_position, send, with_table }
 
 with scenarios
 
 const bad_amount = "an amount is a whole number from 0 to 9223372036854775807"
 
 test "a wrong charge is moved, and each refusal gives the first reason that applies" {
-  scenarios.run(main.main, autostart: false, () => {
-    expect run_command("create t") == CommandResult {}
+  with_table(options: "", () => {
     expect_replies(ready: 0, exit_code: 0, exchanges: [
       ("join +4411", "ok 1 subscriber 0"),
       ("renumber 0 +4499", "ok 2"),
@@ -52,8 +50,7 @@ test "a wrong charge is moved, and each refusal gives the first reason that appl
 }
 
 test "recovery reports a move by ids and in digits" {
-  scenarios.run(main.main, autostart: false, () => {
-    expect run_command("create t --log-budget 360") == CommandResult {}
+  with_table(options: "--log-budget 360", () => {
     expect_replies(ready: 0, exit_code: 1, exchanges: [
       ("join +4411", "ok 1 subscriber 0"),
       ("join +4422", "ok 2 subscriber 1"),
@@ -89,8 +86,7 @@ test "recovery reports a move by ids and in digits" {
 }
 
 test "a move between the copies of its two sections is reported as applied, in either direction" {
-  scenarios.run(main.main, autostart: false, () => {
-    expect run_command("create t --log-budget 360 --section-rows 1") == CommandResult {}
+  with_table(options: "--log-budget 360 --section-rows 1", () => {
     expect_replies(ready: 0, exit_code: 0, exchanges: [
       ("join +4411", "ok 1 subscriber 0"),
       ("join +4422", "ok 2 subscriber 1"),
@@ -145,8 +141,7 @@ const moves: List<Text> = [
 ]
 
 fn with_full_lap(scene: fn()) {
-  scenarios.run(main.main, autostart: false, () => {
-    expect run_command("create t --log-budget 720 --section-rows 1").exit_code == 0
+  with_table(() => {
     expect run_command("apply t", input: earlier).exit_code == 0
     scene()
   })
@@ -161,7 +156,7 @@ fn total_of_counters() -> Int {
 fn resume_after(answered: Int) {
   power_loss()
   expect total_of_counters() == 1500
-  ready = send([]).stdout.words().last()?.to_int() else panic("apply wasn't ready")
+  ready = ready_position()
   expect ready >= 8 + answered
 
   _ = send(moves[ready - 8..])

@@ -1,13 +1,9 @@
 // The real main against a plain model of its replies, and a client that resumes by position.
 import tasks
 import server/scenarios { CommandResult, power_loss, run_command, start_command }
-import ./main
+import ./scenes { expected_request, ready_position, with_table }
 
 with scenarios
-
-const expected_request =
-  "expected join NUMBER, increment ID AMOUNT, swap ID ID, renumber ID NUMBER, leave ID, "
-    + "rejoin ID NUMBER, move ID ID AMOUNT or get ID"
 
 type Line =
   | join
@@ -74,10 +70,6 @@ fn Model.next_position(edit self) -> Int {
 
 fn file_of(lines: [Line]) -> Text { lines.map(text_of).join("") }
 
-fn ready_position() -> Int {
-  run_command("apply t").stdout.words().last()?.to_int() else panic("apply wasn't ready")
-}
-
 test "wherever a file is cut off, resuming it by position deals with each line exactly once" (
   lines: List<Line>,
   cut: Size,
@@ -88,8 +80,7 @@ test "wherever a file is cut off, resuming it by position deals with each line e
     positions.push(model.position)
   }
 
-  scenarios.run(main.main, autostart: false, () => {
-    _ = run_command("create t --log-budget 720 --section-rows 1")
+  with_table(() => {
     file = file_of(lines)
     sent = file[..cut % (file.size + 1)]
     whole_lines = sent.count("\n")
@@ -126,8 +117,7 @@ test "the replies are the same wherever the reads happen to end" (
   var model = Model {}, expected = "ready 0\n"
   for line in lines { expected.add("{model.reply(line)}\n") }
 
-  scenarios.run(main.main, autostart: false, () => {
-    _ = run_command("create t")
+  with_table(options: "", () => {
     running = start_command("apply t")
     file = file_of(lines)
     var sent = 0
