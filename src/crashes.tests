@@ -5,76 +5,28 @@ import server/scenarios {
   CommandResult, check_all_or_nothing, check_concurrent, power_loss, run_command,
 }
 import ./scenes { files_in, recovered_position, send, with_no_table, with_table }
+import ./workloads { busy }
 
 with scenarios
 
-// A lap is 8 records. These leave a snapshot under way, and a segment half full.
-const earlier = """
-  join +11
-  join +22
-  join +33
-  increment 0 1
-  increment 1 2
-  increment 2 4
-  swap 0 1
-  increment 0 8
-  swap 1 2
-
-  """
-
-// These finish that snapshot and begin the next. Each increment is its own power of two, so a
-// total shows which were lost or repeated.
-const requests: List<Text> = [
-  "increment 2 16",
-  "swap 0 2",
-  "join +22",  // This is refused.
-  "increment 2 32",
-  "swap 2 1",
-  "join +44",
-  "increment 3 64",
-  "",  // So is this.
-  "swap 3 0",
-  "increment 0 128",
-  "swap 1 3",
-]
-
-const final_table = "0 +44 137\n1 +11 2\n2 +33 52\n3 +22 64\n"
-
-fn with_busy_table(scene: fn()) {
-  with_table(() => {
-    expect run_command("apply t", input: earlier).exit_code == 0
-    scene()
-  })
-}
-
-// Does what README.md tells a client to do after a crash, and checks where that leads.
-fn resume_after(interrupted: CommandResult) {
-  whole_lines = interrupted.stdout.lines()[..interrupted.stdout.count("\n")]
-  answered = whole_lines.count(line => not line.starts_with("ready"))
-  position = recovered_position()
-  expect position >= 9 + answered
-
-  _ = send(requests[position - 9..])
-  power_loss()
-  expect run_command("dump t") == CommandResult { stdout: final_table }
-  expect recovered_position() == 9 + requests.size
-}
-
 test "whatever fails during updates, a client that resumes has each made exactly once" {
   set_time_limit(120s)
-  with_busy_table(() => resume_after(simulate(() => send(requests))))
+  busy.after_setup(() => {
+    interrupted = simulate(() => send(busy.requests))
+    busy.resume(interrupted, recovered_position())
+  })
 }
 
 test "the same holds if recovery is interrupted too" {
   set_time_limit(120s)
-  with_busy_table(() => {
+  busy.after_setup(() => {
     interrupted = simulate(() => {
-      ran = send(requests)
+      ran = send(busy.requests)
       _ = run_command("recover t")
       ran
     })
 
-    resume_after(interrupted)
+    busy.resume(interrupted, recovered_position())
   })
 }
 
@@ -103,7 +55,7 @@ test "a client that has lost a refusal doesn't repeat an increment" {
 }
 
 test "whatever fails, a swap is made whole or not at all" {
-  with_busy_table(() => check_all_or_nothing("apply t", input: "swap 0 2\n", reads: ["dump t"]))
+  busy.after_setup(() => check_all_or_nothing("apply t", input: "swap 0 2\n", reads: ["dump t"]))
 }
 
 test "whatever fails while a table is created, it's there or can be created again" {
@@ -140,7 +92,7 @@ fn copy_table(to: Path) {
 }
 
 test "an update to a table that was just copied outlasts a power failure" {
-  with_busy_table(() => {
+  busy.after_setup(() => {
     copy_table("copy")
     expect run_command("apply copy", input: "increment 2 16\n").stdout == "ready 9\nok 10\n"
     power_loss()
@@ -149,7 +101,7 @@ test "an update to a table that was just copied outlasts a power failure" {
 }
 
 test "so does one to a copy that's named by a link from elsewhere" {
-  with_busy_table(() => {
+  busy.after_setup(() => {
     io.make_folders("deep")
     file_details.make_symlink("deep/t", "link")
     copy_table("deep/t")
@@ -161,8 +113,8 @@ test "so does one to a copy that's named by a link from elsewhere" {
 
 test "whatever part of a table isn't on the disk yet, what recovery reports is durable" {
   set_time_limit(120s)
-  with_busy_table(() => {
-    _ = send(requests[..each(0..=requests.size)])
+  busy.after_setup(() => {
+    _ = send(busy.requests[..each(0..=busy.requests.size)])
     table_before = run_command("dump t")
 
     // One file is written again, or the folder is given a new name, with no sync.
@@ -230,7 +182,7 @@ test "that holds for the working folder too" {
 }
 
 test "a link that a table was named by outlasts a power failure too" {
-  with_busy_table(() => {
+  busy.after_setup(() => {
     io.make_folders("links")
     file_details.make_symlink("../t", "links/t")
     unsettle_name("links/t")
@@ -247,7 +199,7 @@ fn repoint(link: Path, target: Path) {
 }
 
 test "a position isn't given out again when a link in the middle of the name was just repointed" {
-  with_busy_table(() => {
+  busy.after_setup(() => {
     copy_table("old/t")
     copy_table("new/t")
     io.make_folders("srv")
@@ -314,8 +266,8 @@ fn do_harm(path: Path, harm: Harm) {
 
 test "whatever happens to one file, the table is recovered exactly or reported as damaged" {
   set_time_limit(120s)
-  with_busy_table(() => {
-    _ = send(requests[..each(0, 3, 4, 7, 10, 11)])
+  busy.after_setup(() => {
+    _ = send(busy.requests[..each(0, 3, 4, 7, 10, 11)])
     table_before = run_command("dump t")
     names = io.list_names("t")
     do_harm("t/{names[each(0..names.size)]}", each(Harm.all))
@@ -332,7 +284,7 @@ test "whatever happens to one file, the table is recovered exactly or reported a
 
 test "a second command during updates acts as if it ran before or after them" {
   set_time_limit(120s)
-  with_busy_table(
+  busy.after_setup(
     () => check_concurrent(
       "apply t",
       each("apply t", "recover t", "dump t"),

@@ -1,6 +1,7 @@
 // The real main, as numbers change hands.
 import server/scenarios { CommandResult, check_concurrent, power_loss, run_command }
 import ./scenes { expect_replies, expected_request, ready_position, send, with_table }
+import ./workloads { Workload }
 
 with scenarios
 
@@ -116,68 +117,59 @@ test "recovery follows a number through many hands in one snapshot, and reports 
   })
 }
 
-// These fill a lap of a 720-byte log, so a snapshot is about to begin.
-const earlier = "join +11\njoin +22\njoin +33\njoin +44\n" + "increment 0 0\n".repeat(4)
-
-// +11 passes through every hand as that snapshot is written, and is left free. Each charge is its
-// own power of two, so the totals show whom it reached, and how often.
-const handovers: List<Text> = [
-  "increment +11 1",
-  "leave +11",
-  "renumber 3 +11",
-  "increment +11 2",
-  "swap +11 +22",
-  "increment +11 4",
-  "renumber +11 +44",
-  "increment +11 8",  // This is refused.
-  "rejoin 0 +11",
-  "increment +11 16",
-  "swap 2 +11",
-  "leave +11",
-  "increment 2 32",  // So is this.
-  "join +11",
-  "increment +11 64",
-  "leave +11",
-]
-
-fn with_full_lap(scene: fn()) {
-  with_table(() => {
-    expect run_command("apply t", input: earlier).exit_code == 0
-    scene()
-  })
+const handovers = Workload {
+  // These fill a lap, so a snapshot is about to begin.
+  setup: ["join +11", "join +22", "join +33", "join +44"] + List<Text>.filled(4, "increment 0 0"),
+  // +11 passes through every hand as that snapshot is written, and is left free. Each charge is its
+  // own power of two, so the totals show whom it reached, and how often.
+  requests: [
+    "increment +11 1",
+    "leave +11",
+    "renumber 3 +11",
+    "increment +11 2",
+    "swap +11 +22",
+    "increment +11 4",
+    "renumber +11 +44",
+    "increment +11 8",  // This is refused.
+    "rejoin 0 +11",
+    "increment +11 16",
+    "swap 2 +11",
+    "leave +11",
+    "increment 2 32",  // So is this.
+    "join +11",
+    "increment +11 64",
+    "leave +11",
+  ],
+  final_dump: "0 +33 17\n1 +44 4\n2 left 0\n3 +22 2\n4 left 64\n",
 }
 
-fn resume_after(answered: Int) {
+fn expect_right_owners_after(interrupted: CommandResult) {
   power_loss()
-  ready = ready_position()
-  expect ready >= 8 + answered
-
-  _ = send(handovers[ready - 8..])
-  power_loss()
-  expect run_command("dump t").stdout == "0 +33 17\n1 +44 4\n2 left 0\n3 +22 2\n4 left 64\n"
+  handovers.resume(interrupted, ready_position())
   expect send(["get +11", "join +11"]).stdout
     == "ready 24\nrefused: that number has no owner\nok 25 subscriber 5\n"
 }
 
 test "whatever fails, a charge by number goes once to its owner then, and a freed number is free" {
   set_time_limit(120s)
-  with_full_lap(() => {
-    replies = simulate(() => send(handovers)).stdout
-    resume_after(answered: max(replies.count("\n") - 1, 0))
+  handovers.after_setup(() => {
+    interrupted = simulate(() => send(handovers.requests))
+    expect_right_owners_after(interrupted)
   })
 }
 
 test "the same holds if the power fails between any two lines" {
-  with_full_lap(() => {
-    sent = each(0..=handovers.size)
-    _ = send(handovers[..sent])
-    resume_after(answered: sent)
+  handovers.after_setup(() => {
+    sent = each(0..=handovers.requests.size)
+    ran = send(handovers.requests[..sent])
+    expect ran.stdout.lines().size == 1 + sent
+    expect_right_owners_after(ran)
   })
 }
 
 test "two commands that want one number act as if one ran after the other" {
   set_time_limit(120s)
-  with_full_lap(
+  handovers.after_setup(
     () => check_concurrent(
       "apply t",
       "apply t",

@@ -3,6 +3,7 @@ import server/scenarios {
   CommandResult, check_all_or_nothing, check_concurrent, power_loss, run_command,
 }
 import ./scenes { expect_replies, expected_request, ready_position, send, with_table }
+import ./workloads { Workload }
 
 with scenarios
 
@@ -118,33 +119,36 @@ test "a move between the copies of its two sections is reported as applied, in e
   })
 }
 
-// These fill a lap of a 720-byte log, so a snapshot is about to begin. The counters total 1500.
-const earlier = "join +11\njoin +22\njoin +33\njoin +44\n"
-  + "increment 0 100\nincrement 1 200\nincrement 2 400\nincrement 3 800\n"
-
-// The sections are copied at positions 9, 11, 13 and 15. So of these moves, the snapshot has both
-// sides, neither, just FROM's or just TO's.
-const moves: List<Text> = [
-  "move 0 3 1",
-  "move +44 0 2",
-  "move 0 1 all",
-  "move 0 2 4",  // This is refused.
-  "move 3 0 8",
-  "swap 1 3",
-  "move +44 +22 all",
-  "leave 1",
-  "move 2 1 16",  // So is this.
-  "move 2 0 32",
-  "join +44",
-  "move +22 +44 all",
-  "move 4 3 64",
-]
-
-fn with_full_lap(scene: fn()) {
-  with_table(() => {
-    expect run_command("apply t", input: earlier).exit_code == 0
-    scene()
-  })
+const moves = Workload {
+  // These fill a lap, so a snapshot is about to begin. The counters total 1500.
+  setup: [
+    "join +11",
+    "join +22",
+    "join +33",
+    "join +44",
+    "increment 0 100",
+    "increment 1 200",
+    "increment 2 400",
+    "increment 3 800",
+  ],
+  // The sections are copied at positions 9, 11, 13 and 15. So of these moves, the snapshot has both
+  // sides, neither, just FROM's or just TO's.
+  requests: [
+    "move 0 3 1",
+    "move +44 0 2",
+    "move 0 1 all",
+    "move 0 2 4",  // This is refused.
+    "move 3 0 8",
+    "swap 1 3",
+    "move +44 +22 all",
+    "leave 1",
+    "move 2 1 16",  // So is this.
+    "move 2 0 32",
+    "join +44",
+    "move +22 +44 all",
+    "move 4 3 64",
+  ],
+  final_dump: "0 +11 40\n1 left 0\n2 +33 368\n3 +22 64\n4 +44 1028\n",
 }
 
 fn total_of_counters() -> Int {
@@ -153,44 +157,40 @@ fn total_of_counters() -> Int {
     .sum(row => row.words().last()?.to_int() else panic("a row ends with its counter"))
 }
 
-fn resume_after(answered: Int) {
+fn expect_each_move_once_after(interrupted: CommandResult) {
   power_loss()
   expect total_of_counters() == 1500
-  ready = ready_position()
-  expect ready >= 8 + answered
-
-  _ = send(moves[ready - 8..])
-  power_loss()
-  expect run_command("dump t").stdout == "0 +11 40\n1 left 0\n2 +33 368\n3 +22 64\n4 +44 1028\n"
+  moves.resume(interrupted, ready_position())
 }
 
 test "whatever fails, the counters keep their total, and a client that resumes has each move once" {
   set_time_limit(120s)
-  with_full_lap(() => {
-    replies = simulate(() => send(moves)).stdout
-    resume_after(answered: max(replies.count("\n") - 1, 0))
+  moves.after_setup(() => {
+    interrupted = simulate(() => send(moves.requests))
+    expect_each_move_once_after(interrupted)
   })
 }
 
 test "the same holds if the power fails between any two moves" {
-  with_full_lap(() => {
-    sent = each(0..=moves.size)
-    _ = send(moves[..sent])
-    resume_after(answered: sent)
+  moves.after_setup(() => {
+    sent = each(0..=moves.requests.size)
+    ran = send(moves.requests[..sent])
+    expect ran.stdout.lines().size == 1 + sent
+    expect_each_move_once_after(ran)
   })
 }
 
 test "whatever fails, a move is made whole or not at all" {
   set_time_limit(120s)
-  with_full_lap(() => {
-    _ = send(moves[..6])  // So the next position finishes the snapshot.
+  moves.after_setup(() => {
+    _ = send(moves.requests[..6])  // So the next position finishes the snapshot.
     check_all_or_nothing("apply t", input: "move 3 0 all\n", reads: ["dump t"])
   })
 }
 
 test "two commands that move from one counter act as if one ran after the other" {
   set_time_limit(120s)
-  with_full_lap(
+  moves.after_setup(
     () => check_concurrent(
       "apply t",
       "apply t",
