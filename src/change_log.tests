@@ -1,19 +1,11 @@
 import file_details
 import system { FakeDisk }
+import ./fixtures { open_folder, settings_of, some_id }
 import ./replay { Image }
 
 with Fs, Disk, FileInfo, FileControl = FakeDisk.new()
 
-const some_id = TableId { value: 7 }
-
-// A power failure closes it, so call this again after one.
-fn open_folder() -> io.Folder { io.Folder.open_or_create("d") }
-
-fn with_budget(bytes: Int) -> Settings {
-  Settings { id: some_id, budget: Budget { bytes }, section_rows: 1 }
-}
-
-const settings = with_budget(1080)  // Three records to a segment.
+const settings = settings_of(1080)  // Three records to a segment.
 
 fn snapshot_at(folder: io.Folder, start: Position) -> Durable {
   image = Image { start, section_rows: 1, copied_at: [], rows: [] }
@@ -145,11 +137,11 @@ test "a mark with a damaged byte isn't believed, and one that can't be read is a
 test "segments from a table with another budget are reported" {
   folder = open_folder()
   _ = log_of(folder, 4)
-  expect read(folder, with_budget(720), 0, 0) fails Damage {
+  expect read(folder, settings_of(720), 0, 0) fails Damage {
     what: "log.000000000001 doesn't fit this table's log",
   }
 
-  expect read(folder, with_budget(1440), 0, 0) fails Damage {
+  expect read(folder, settings_of(1440), 0, 0) fails Damage {
     what: "log.000000000004 doesn't fit this table's log",
   }
 }
@@ -200,7 +192,7 @@ test "a deleted segment is freed by the next commit, unless a backup links to it
 
 test "a commit frees as much of the deleted segments as it writes, even if that's a lot" {
   folder = open_folder()
-  large = with_budget(36 << 20)
+  large = settings_of(36 << 20)
   create(folder, some_id)
   var log = open(folder, large, read(folder, large, 0, 0), snapshot_at(folder, 0))
   for change in increments(large.budget.lap_records()) { log.add(change) }

@@ -1,16 +1,12 @@
 import file_details
 import system { FakeDisk }
 import ./changes { max_count }
+import ./fixtures { open_folder, settings_of }
 import ./outgoing { hold_outgoing }
 
 with Fs, Disk, FileInfo, FileControl = FakeDisk.new()
 
-const some_id = TableId { value: 7 }
-
-// A power failure closes it, so call this again after one.
-fn open_folder() -> io.Folder { io.Folder.open_or_create("d") }
-
-const settings = Settings { id: some_id, budget: Budget { bytes: 360 }, section_rows: 2 }
+const settings = settings_of(360, section_rows: 2)
 
 fn rows_with(counter: Count) -> List<Row> { [100, 200, 300].map(number => Row { number, counter }) }
 

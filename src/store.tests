@@ -2,22 +2,11 @@ import sim
 import system { FakeDisk }
 import ./changes { Row }
 import ./damage { Damage }
-import ./pacing { Budget }
+import ./fixtures { new_store, open_folder, settings_of }
 import ./recovery { recover }
 import ./subscribers { Refusal, Who }
-import ./table_id { TableId }
 
 with Fs, Disk, FileInfo, FileControl = FakeDisk.new()
-
-const some_id = TableId { value: 7 }
-
-// A power failure closes it, so call this again after one.
-fn open_folder() -> io.Folder { io.Folder.open_or_create("d") }
-
-fn new_store(folder: io.Folder, budget_bytes: Int, section_rows: Int) -> Store {
-  create(folder, Settings { id: some_id, budget: Budget { bytes: budget_bytes }, section_rows })
-  open(folder, recover(folder))
-}
 
 fn log_bytes() -> Int {
   io.list("d").filter(entry => entry.name.starts_with("log.")).sum(entry => entry.stat.size)
@@ -105,11 +94,7 @@ test "after every commit, recovery gives the model's table and the log is within
   steps: List<Step>,
 ) {
   budget_bytes = 360 * segment_records
-  create(open_folder(), Settings {
-    id: some_id,
-    budget: Budget { bytes: budget_bytes },
-    section_rows,
-  })
+  create(open_folder(), settings_of(budget_bytes, section_rows))
 
   charges = List.filled_by(5, n => Step.increment(:id(n), 2 * n))  // So there's something to move.
   all_steps = List.filled_by(5, n => Step.join(n)) + charges + steps
@@ -361,7 +346,7 @@ const max_steps = 200
 
 test "a fault at any step, and a power failure in the next run, lose and repeat nothing" {
   set_time_limit(120s)
-  create(open_folder(), Settings { id: some_id, budget: Budget { bytes: 720 }, section_rows: 2 })
+  create(open_folder(), settings_of(720, 2))
   step = each(0..=max_steps)
   fault = each(Fault.all)
   var acknowledged = 0
