@@ -8,8 +8,7 @@ import pathlib
 import re
 import subprocess
 
-README = (pathlib.Path(__file__).resolve().parent.parent / "README.md").read_text()
-SCRIPT = README.split("```sh\n")[1].split("```")[0]
+from readme import install, subtable
 
 EARLIER = b"join +1\njoin +1\n"
 LINES = [
@@ -32,10 +31,6 @@ LINES = [
     b"get 0\n",
     b"increment 0 8",
 ]
-
-
-def subtable(*arguments, requests=b""):
-    return subprocess.run(["./subtable", *arguments], input=requests, capture_output=True).stdout
 
 
 def begin(folder, lines):
@@ -132,8 +127,7 @@ def check_bad_arguments():
 
 
 def main():
-    os.symlink(os.environ["PROGRAM"], "subtable")
-    pathlib.Path("resume.sh").write_text(SCRIPT)
+    install()
     pathlib.Path("requests").write_bytes(b"".join(LINES))
     check_each_stop()
     check_slips()

@@ -4,11 +4,10 @@
 It has to take just seconds, and no more memory for a line of 200 MB than for one of 1 MB.
 """
 import os
-import pathlib
 import subprocess
 
-README = (pathlib.Path(__file__).resolve().parent.parent / "README.md").read_text()
-SCRIPT = README.split("```sh\n")[1].split("```")[0]
+from readme import install, subtable
+
 MAX_SECONDS = 30
 CHARGE = b"\nincrement 0 5\n"
 
@@ -23,10 +22,6 @@ CASES = [
 ]
 
 
-def subtable(*arguments, requests=b""):
-    subprocess.run(["./subtable", *arguments], input=requests, capture_output=True)
-
-
 def resume(folder, position):
     """Returns the exit code, the replies, and the most kilobytes that any of its programs took."""
     subtable("create", folder)
@@ -39,8 +34,7 @@ def resume(folder, position):
 
 
 def main():
-    os.symlink(os.environ["PROGRAM"], "subtable")
-    pathlib.Path("resume.sh").write_text(SCRIPT)
+    install()
     for number, (filler, ending, position, *expected) in enumerate(CASES):
         peaks = []
         for megabytes in (1, 200):
