@@ -1,7 +1,7 @@
 // The real main on folders that were put together by hand from the files of one table or two.
-import codec
 import io
 import server/scenarios { CommandResult, run_command, write_file }
+import ./samples { Sample, earlier_charged, earlier_small, only, write_sample }
 import ./scenes { damaged, files_in, small_options, with_no_table, with_table }
 
 with scenarios
@@ -17,21 +17,13 @@ fn fill(folder: Str, position: Size, amount: Int) {
   expect run_command("apply {folder}", input: lines.join("")).exit_code == 0
 }
 
-fn write_hex(path: Str, hex: Str) {
-  write_file(path, codec.from_hex(hex) else panic("the sample isn't hex"))
-}
-
 type Build = this | earlier
-
-// All that an earlier build's `create` made, given the options below.
-const earlier_snapshot =
-  "535542534e415031d0020000000000000100000000000000000000000000000000000000000000005135d243"
 
 fn create(folder: Str, build: Build = :this) {
   if build is :this {
     expect run_command("create {folder} {small_options}").exit_code == 0
   } else {
-    write_hex("{folder}/snapshot", earlier_snapshot)
+    write_sample(folder, earlier_small)
   }
 }
 
@@ -72,35 +64,17 @@ test "nor is one that comes with its mark" {
   })
 }
 
-// An earlier build's table, after two joins and eight increments.
-const old_mark = "0a000000000000001e4c6b5c"
-
-const old_snapshot =
-  "535542534e415031001c0000000000000004000000000000000000000000000000000000000000006f7a5350"
-
-const old_log = "01000000000000000000000007000000000000000000000000000000000000000000000066746d12"
-  + "010000000100000000000000060000000000000000000000000000000000000000000000620a7735"
-  + "0200000000000000000000001500000000000000000000000000000000000000000000004a074272"
-  + "0200000001000000000000000f00000000000000000000000000000000000000000000001e13445f"
-  + "0200000000000000000000001e00000000000000000000000000000000000000000000001f21573d"
-  + "020000000100000000000000090000000000000000000000000000000000000000000000574f720c"
-  + "0200000000000000000000000e00000000000000000000000000000000000000000000001a6d5e78"
-  + "02000000010000000000000005000000000000000000000000000000000000000000000050050166"
-  + "0200000000000000000000000200000000000000000000000000000000000000000000001d272d12"
-  + "02000000010000000000000003000000000000000000000000000000000000000000000019593735"
-
 test "an earlier build's log opens in its own table, with a mark, and in no new table" {
   with_table(options: "", () => {
     _ = run_command("apply t", input: "join +1\njoin +2\nincrement 0 5\n")
-    write_hex("t/log.000000000001", old_log)
+    write_sample("t", only(["log.000000000001"], earlier_charged))
     expect run_command("dump t").exit_code == 3
 
-    write_hex("old/snapshot", old_snapshot)
-    write_hex("old/log.000000000001", old_log)
+    write_sample("old", only(["snapshot", "log.000000000001"], earlier_charged))
     lacking = run_command("recover old")
     expect lacking.exit_code == 3 and lacking.stderr.contains("committed")
 
-    write_hex("old/committed", each("", old_mark))
+    write_sample("old", each<Sample>([("committed", "")], only(["committed"], earlier_charged)))
     expect run_command("dump old") == CommandResult { stdout: "0 +7 67\n1 +6 32\n" }
     expect run_command("apply old", input: "increment +7 100\nget 0\n").stdout
       == "ready 10\nok 11\n0 +7 167\n"

@@ -1,11 +1,11 @@
 // These tests run the real main on a simulated machine.
-import codec
 import file_details
 import sim
 import server/scenarios {
   CommandResult, becomes_true, main_host, read_file_bytes, remove_file, run_command, set_disk_fault,
   start_command, write_file,
 }
+import ./samples { current_unused, current_used, earlier_unused, earlier_used, only, write_sample }
 import ./scenes { damaged, expected_request, stopped, with_no_table, with_table }
 
 with scenarios
@@ -328,82 +328,13 @@ test "damage is still reported after recovery has met a mark that's too long" {
   })
 }
 
-// Worked out from the layouts that the modules describe, and not by this program. A change to both
-// a writer and its reader would pass every other test, and lose the tables that users have.
-const saved_files: List<(Text, Text)> = [
-  (
-    "snapshot",
-    "535542534e4150316801000000000000010000000000000004000000000000000200000000000000e0773eb1"
-      + "05000000000000000b000000000000000f00000000000000077840f7"
-      + "07000000000000000b00000000000000070000000000000089c4295e",
-  ),
-  (
-    "log.000000000005",
-    "0200000000000000000000000a0000000000000000000000000000000000000000000000bec21b5a",
-  ),
-  (
-    "log.000000000006",
-    "030000000000000000000000160000000000000001000000000000000b00000000000000eac13805",
-  ),
-  (
-    "log.000000000007",
-    "010000000200000000000000210000000000000000000000000000000000000000000000b31104b0",
-  ),
-  ("committed", "07000000000000008eb77176"),
-]
-
-// An earlier build's `create --log-budget 360 --section-rows 1` made just this.
-const unused_files: List<(Text, Text)> = [
-  (
-    "snapshot",
-    "535542534e4150316801000000000000010000000000000000000000000000000000000000000000452142e5",
-  ),
-]
-
-// The same two tables as this build writes them, with the id 0x12345678.
-const saved_files_with_id: List<(Text, Text)> = [
-  (
-    "snapshot",
-    "53554232785634126801000000000000010000000000000004000000000000000200000000000000ab9d1e80"
-      + "05000000000000000b000000000000000f00000000000000a26eb8c0"
-      + "07000000000000000b00000000000000070000000000000097b58b45",
-  ),
-  (
-    "log.000000000005",
-    "0200000000000000000000000a0000000000000000000000000000000000000000000000f727df5c",
-  ),
-  (
-    "log.000000000006",
-    "030000000000000000000000160000000000000001000000000000000b00000000000000a324fc03",
-  ),
-  (
-    "log.000000000007",
-    "010000000200000000000000210000000000000000000000000000000000000000000000faf4c0b6",
-  ),
-  ("committed", "070000000000000078563412f9cf4147"),
-]
-
-const unused_files_with_id: List<(Text, Text)> = [
-  (
-    "snapshot",
-    "535542327856341268010000000000000100000000000000000000000000000000000000000000000ecb62d4",
-  ),
-  ("committed", "00000000000000007856341269e314d1"),
-]
-
-fn write_saved_files(folder: Str, files: [(Text, Text)] = saved_files) {
-  for (name, hex) in files {
-    write_file("{folder}/{name}", codec.from_hex(hex) else panic("the sample isn't hex"))
-  }
-}
-
 test "the layout of every file stays as it is, with an id or without" {
   with_no_table(() => {
-    (unused, saved) = each((unused_files, saved_files), (unused_files_with_id, saved_files_with_id))
-    write_saved_files("saved", saved)
+    (unused, saved) = each((earlier_unused, earlier_used), (current_unused, current_used))
+    write_sample("saved", saved)
     expect run_command("dump saved") == CommandResult { stdout: "0 +22 15\n1 +11 7\n2 +33 0\n" }
 
-    write_saved_files("t", unused)
+    write_sample("t", unused)
     _ = run_command(
       "apply t",
       input: "join +11\njoin +22\nincrement 0 5\nincrement 1 7\nincrement 0 10\nswap 0 1\njoin +33\n",
@@ -416,14 +347,14 @@ test "the layout of every file stays as it is, with an id or without" {
 
 test "an earlier build's table may lack its mark only with no log and its snapshot at position 0" {
   with_no_table(() => {
-    write_saved_files("unused", unused_files)
+    write_sample("unused", earlier_unused)
     expect run_command("dump unused") == CommandResult {}
     expect run_command("apply unused", input: "join +1\nget 0\n").stdout
       == "ready 0\nok 1 subscriber 0\n0 +1 0\n"
 
     remove_file("unused/committed")
     expect run_command("recover unused") == lacks_mark
-    write_saved_files("later", saved_files[..1])
+    write_sample("later", only(["snapshot"], earlier_used))
     expect run_command("recover later") == lacks_mark
   })
 }
@@ -431,7 +362,7 @@ test "an earlier build's table may lack its mark only with no log and its snapsh
 test "whatever fails as an earlier build's table is first used, it doesn't look damaged" {
   set_time_limit(120s)
   with_no_table(() => {
-    write_saved_files("t", unused_files)
+    write_sample("t", earlier_unused)
     io.sync_tree("t")
     interrupted = simulate(() => run_command("apply t", input: "join +1\n"))
     scenarios.power_loss()
@@ -453,7 +384,7 @@ test "making an empty mark accepts whatever log is there" {
 
 test "a table that an earlier build left in a crash takes the new updates" {
   with_no_table(() => {
-    write_saved_files("t")
+    write_sample("t", earlier_used)
     write_file("t/log.000000000008", "torn")
     write_file("t/snapshot.partial", "SUBSNAP1")
     requests =
@@ -465,7 +396,7 @@ test "a table that an earlier build left in a crash takes the new updates" {
 
 test "a table from an earlier build takes moves" {
   with_no_table(() => {
-    write_saved_files("t")
+    write_sample("t", earlier_used)
     expect run_command("apply t", input: "move +22 2 all\nmove 1 0 3\n").stdout
       == "ready 7\nok 8 moved 15\nok 9 moved 3\n"
     expect run_command("dump t") == CommandResult { stdout: "0 +22 3\n1 +11 4\n2 +33 15\n" }
