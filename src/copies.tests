@@ -55,7 +55,7 @@ test "another table's log isn't replayed as this one's" {
   })
 }
 
-test "nor is one that comes with its mark" {
+test "another table's log isn't replayed as this one's, even if it comes with its mark" {
   with_no_table(() => {
     for folder in ["t", "other"] { create(folder) }
     fill("other", 2, 77)

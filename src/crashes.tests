@@ -17,7 +17,7 @@ test "whatever fails during updates, a client that resumes has each made exactly
   })
 }
 
-test "the same holds if recovery is interrupted too" {
+test "whatever fails during updates and then recovery, a client that resumes has each made once" {
   set_time_limit(120s)
   busy.after_setup(() => {
     interrupted = simulate(() => {
@@ -69,7 +69,7 @@ test "whatever fails while a table is created, it's there or can be created agai
   })
 }
 
-test "that holds if the second try is interrupted too" {
+test "whatever fails in a second try at creating a table, it's there or can be created again" {
   set_time_limit(120s)
   with_no_table(() => {
     // The first try got as far as its mark and a part of its draft.
@@ -100,7 +100,7 @@ test "an update to a table that was just copied outlasts a power failure" {
   })
 }
 
-test "so does one to a copy that's named by a link from elsewhere" {
+test "an update to a fresh copy that's named by a link from elsewhere outlasts a power failure" {
   busy.after_setup(() => {
     io.make_folders("deep")
     file_details.make_symlink("deep/t", "link")
@@ -174,14 +174,14 @@ test "however a folder is named, each command makes the whole of its real name d
   })
 }
 
-test "that holds for the working folder too" {
+test "when a table is named as the working folder, each command makes its real name durable" {
   with_no_table(() => {
     io.remove_tree("data")  // Every scene begins with this folder.
     expect_durable_after(each("create", "apply", "recover"), each(".", "./"), "/here", "/here")
   })
 }
 
-test "a link that a table was named by outlasts a power failure too" {
+test "a link that a table was named by outlasts a power failure" {
   busy.after_setup(() => {
     io.make_folders("links")
     file_details.make_symlink("../t", "links/t")

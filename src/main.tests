@@ -310,7 +310,7 @@ test "a copy of just a new table's snapshot isn't taken for an empty table" {
   })
 }
 
-test "nor does a copy that lacks the mark and the last segment pass for the whole table" {
+test "a copy that lacks the mark and the last segment doesn't pass for the whole table" {
   with_table(() => {
     _ = run_command("apply t", input: "join +1\njoin +2\nincrement 0 5\n")
     remove_file("t/committed")
@@ -382,7 +382,7 @@ test "making an empty mark accepts whatever log is there" {
   })
 }
 
-test "a table that an earlier build left in a crash takes the new updates" {
+test "a table that an earlier build left in a crash takes leaves, renumbers and rejoins" {
   with_no_table(() => {
     write_sample("t", earlier_used)
     write_file("t/log.000000000008", "torn")

@@ -171,7 +171,7 @@ test "whatever fails, the counters keep their total, and a client that resumes h
   })
 }
 
-test "the same holds if the power fails between any two moves" {
+test "if the power fails between any two moves, the total is kept and each move is made once" {
   moves.after_setup(() => {
     sent = each(0..=moves.requests.size)
     ran = send(moves.requests[..sent])

@@ -1,4 +1,4 @@
-test "each request, with any spacing and either line ending" {
+test "each request is parsed, with any spacing and either line ending" {
   expect parse("join +999999999999999\n") == :update(:join(999_999_999_999_999))
   expect parse("increment 3 9223372036854775807\r\n")
     == :update(:increment(:id(3), Int.max_value()))
@@ -51,7 +51,7 @@ test "all is only a move's amount, and has one spelling" {
   expect parse(each("move all 1 1\n", "move 0 all 1\n")) fails BadLine.bad_id
 }
 
-test "anything else is refused" {
+test "a line that's no request, or has no ending, is refused" {
   expect parse(each("\n", "get\n", "swap 1 2 3\n", "JOIN +1\n")) fails BadLine.unknown_request
   expect parse("increment 7 10") fails BadLine.unfinished
 }

@@ -1,7 +1,7 @@
 import codec
 import ./table_id { no_id }
 
-test "the layout on disk stays as it is" {
+test "a record's layout on disk stays as it is" {
   expect codec.hex(encode(:increment(2, 0x105), 7, no_id))
     == "02000000020000000000000005010000000000000000000000000000000000000000000092b4df7d"
   expect codec.hex(encode(:refusal, 7, no_id))
