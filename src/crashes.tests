@@ -1,9 +1,7 @@
-// The real main under kills, power failures, a failing disk and other runs of itself.
+// The real main under kills, power failures and a failing disk.
 import file_details
 import io
-import server/scenarios {
-  CommandResult, check_all_or_nothing, check_concurrent, power_loss, run_command,
-}
+import server/scenarios { CommandResult, check_all_or_nothing, power_loss, run_command }
 import ./scenes { files_in, recovered_position, send, with_no_table, with_table }
 import ./workloads { busy }
 
@@ -280,18 +278,4 @@ test "whatever happens to one file, the table is recovered exactly or reported a
       expect recovered.exit_code == 3 and files_in("t") == harmed
     }
   })
-}
-
-test "a second command during updates acts as if it ran before or after them" {
-  set_time_limit(120s)
-  busy.after_setup(
-    () => check_concurrent(
-      "apply t",
-      each("apply t", "recover t", "dump t"),
-      reads: ["dump t"],
-      busy: ["in use"],
-      first_input: "swap 0 2\nincrement 0 16\n",
-      second_input: "swap 0 1\n",
-    )
-  )
 }

@@ -158,7 +158,7 @@ test "whatever fails, a charge by number goes once to its owner then, and a free
   })
 }
 
-test "if the power fails between any two lines, each charge by number still reaches its owner once" {
+test "if the power fails between any two lines, each charge by number reaches its owner once" {
   handovers.after_setup(() => {
     sent = each(0..=handovers.requests.size)
     ran = send(handovers.requests[..sent])
