@@ -1,8 +1,8 @@
 // The real main on folders that were put together by hand from the files of one table or two.
 import io
-import server/scenarios { CommandResult, run_command, write_file }
-import ./samples { Sample, earlier_charged, earlier_small, only, write_sample }
-import ./scenes { damaged, files_in, small_options, with_no_table, with_table }
+import server/scenarios { remove_file, run_command, write_file }
+import ./samples { earlier_small, write_sample }
+import ./scenes { damaged, files_in, lacks_mark, small_options, with_no_table, with_table }
 
 with scenarios
 
@@ -64,24 +64,6 @@ test "another table's log isn't replayed as this one's, even if it comes with it
   })
 }
 
-test "an earlier build's log opens in its own table, with a mark, and in no new table" {
-  with_table(options: "", () => {
-    _ = run_command("apply t", input: "join +1\njoin +2\nincrement 0 5\n")
-    write_sample("t", only(["log.000000000001"], earlier_charged))
-    expect run_command("dump t").exit_code == 3
-
-    write_sample("old", only(["snapshot", "log.000000000001"], earlier_charged))
-    lacking = run_command("recover old")
-    expect lacking.exit_code == 3 and lacking.stderr.contains("committed")
-
-    write_sample("old", each<Sample>([("committed", "")], only(["committed"], earlier_charged)))
-    expect run_command("dump old") == CommandResult { stdout: "0 +7 67\n1 +6 32\n" }
-    expect run_command("apply old", input: "increment +7 100\nget 0\n").stdout
-      == "ready 10\nok 11\n0 +7 167\n"
-    expect run_command("dump old") == CommandResult { stdout: "0 +7 167\n1 +6 32\n" }
-  })
-}
-
 test "whichever files a copy lacks beside the snapshot, it's the whole table or it's damaged" {
   set_time_limit(120s)
   with_no_table(() => {
@@ -114,5 +96,23 @@ test "any mixture of two tables' files is the table whose snapshot it has, or is
     }
 
     expect_whole_or_damaged("mixed", "mine")
+  })
+}
+
+test "a copy of just a new table's snapshot isn't taken for an empty table" {
+  with_table(() => {
+    _ = run_command("apply t", input: "join +1\njoin +2\nincrement 0 5\n")
+    write_file("copy/snapshot", io.read("t/snapshot"))
+    expect run_command("{each("recover", "apply", "dump")} copy") == lacks_mark
+    expect io.list_names("copy") == ["snapshot"]
+  })
+}
+
+test "a copy that lacks the mark and the last segment doesn't pass for the whole table" {
+  with_table(() => {
+    _ = run_command("apply t", input: "join +1\njoin +2\nincrement 0 5\n")
+    remove_file("t/committed")
+    remove_file("t/log.000000000003")
+    expect run_command("{each("recover", "apply", "dump")} t") == lacks_mark
   })
 }

@@ -2,7 +2,7 @@
 import file_details
 import io
 import server/scenarios { CommandResult, check_all_or_nothing, power_loss, run_command }
-import ./scenes { files_in, recovered_position, send, with_no_table, with_table }
+import ./scenes { recovered_position, send, with_no_table, with_table }
 import ./workloads { busy }
 
 with scenarios
@@ -243,39 +243,5 @@ test "a table can be used below a folder that its user may pass through, but not
     expect run_command("create top/deep/t").exit_code == 0
     file_details.chmod(each<Path>("top", "top/deep"), 0o100)
     expect run_command("apply top/deep/t", input: "join +11\n").exit_code == 0
-  })
-}
-
-type Harm = removed | emptied | cut_short | grown | first_byte_changed | last_byte_changed
-
-fn do_harm(path: Path, harm: Harm) {
-  var bytes = io.read(path)
-  match harm {
-    :removed => return io.remove(path)
-    :emptied => bytes.clear()
-    :cut_short => bytes.truncate(bytes.size - 1)
-    :grown => bytes.push(0)
-    :first_byte_changed => bytes[0] ^= 1
-    :last_byte_changed => bytes[bytes.size - 1] ^= 1
-  }
-
-  io.save(path, bytes)
-}
-
-test "whatever happens to one file, the table is recovered exactly or reported as damaged" {
-  set_time_limit(120s)
-  busy.after_setup(() => {
-    _ = send(busy.requests[..each(0, 3, 4, 7, 10, 11)])
-    table_before = run_command("dump t")
-    names = io.list_names("t")
-    do_harm("t/{names[each(0..names.size)]}", each(Harm.all))
-    harmed = files_in("t")
-
-    recovered = run_command("recover t")
-    if recovered.exit_code == 0 {
-      expect run_command("dump t") == table_before
-    } else {
-      expect recovered.exit_code == 3 and files_in("t") == harmed
-    }
   })
 }

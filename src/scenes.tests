@@ -47,6 +47,8 @@ pub fn stopped(exit_code: Int, message: Str) -> CommandResult {
 
 pub fn damaged(what: Str) -> CommandResult { stopped(3, "the table is damaged: {what}") }
 
+pub const lacks_mark = damaged("the file `committed` is missing")
+
 pub fn files_in(folder: Str) -> List<(Text, List<u8>)> {
   io.list_names("./{folder}").map(name => (name, io.read("./{folder}/{name}")))
 }
