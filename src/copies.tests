@@ -1,8 +1,11 @@
-// The real main on folders that were put together by hand from the files of one table or two.
+// The real main on copies of a table: fresh ones, incomplete ones, and mixtures of two tables.
 import io
-import server/scenarios { remove_file, run_command, write_file }
+import server/scenarios { CommandResult, power_loss, remove_file, run_command, write_file }
 import ./samples { earlier_small, write_sample }
-import ./scenes { damaged, files_in, lacks_mark, small_options, with_no_table, with_table }
+import ./scenes {
+  copy_table, damaged, files_in, lacks_mark, send, small_options, with_no_table, with_table,
+}
+import ./workloads { busy }
 
 with scenarios
 
@@ -114,5 +117,34 @@ test "a copy that lacks the mark and the last segment doesn't pass for the whole
     remove_file("t/committed")
     remove_file("t/log.000000000003")
     expect run_command("{each("recover", "apply", "dump")} t") == lacks_mark
+  })
+}
+
+test "an update to a table that was just copied outlasts a power failure" {
+  busy.after_setup(() => {
+    copy_table("copy")
+    expect run_command("apply copy", input: "increment 2 16\n").stdout == "ready 9\nok 10\n"
+    power_loss()
+    expect run_command("dump copy") == CommandResult { stdout: "0 +22 9\n1 +33 2\n2 +11 20\n" }
+  })
+}
+
+test "whatever part of a table isn't on the disk yet, what recovery reports is durable" {
+  set_time_limit(120s)
+  busy.after_setup(() => {
+    _ = send(busy.requests[..each(0..=busy.requests.size)])
+    table_before = run_command("dump t")
+
+    // One file is written again, or the folder is given a new name, with no sync.
+    names = io.list_names("t")
+    unsynced = names.get(each(0..=names.size))
+    io.rename("t", "moved", durable: unsynced is not none)
+    if unsynced is some(name) {
+      io.save("moved/{name}", io.read("moved/{name}"), durable: false)
+    }
+
+    expect run_command("{each("apply", "recover")} moved").exit_code == 0
+    power_loss()
+    expect run_command("dump moved") == table_before
   })
 }

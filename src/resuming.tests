@@ -1,7 +1,7 @@
 // The real main against a plain model of its replies, and a client that resumes by position.
 import tasks
 import server/scenarios { CommandResult, power_loss, run_command, start_command }
-import ./scenes { expected_request, ready_position, with_table }
+import ./scenes { expected_request, ready_position, recovered_position, send, with_table }
 
 with scenarios
 
@@ -132,5 +132,14 @@ test "the replies are the same wherever the reads happen to end" (
     running.close_input()
     expect running.wait_for_exit(1m) is not none
     expect running.stdout() == expected
+  })
+}
+
+test "a client that has lost a refusal doesn't repeat an increment" {
+  with_table(options: "", () => {
+    lines: List<Text> = ["join +1", "join +1", "increment 0 5"]
+    _ = send(lines)
+    _ = send(lines[recovered_position()..])
+    expect run_command("dump t") == CommandResult { stdout: "0 +1 5\n" }
   })
 }

@@ -52,3 +52,9 @@ pub const lacks_mark = damaged("the file `committed` is missing")
 pub fn files_in(folder: Str) -> List<(Text, List<u8>)> {
   io.list_names("./{folder}").map(name => (name, io.read("./{folder}/{name}")))
 }
+
+// Copies the table t. Like cp, it syncs nothing.
+pub fn copy_table(to: Path) {
+  io.make_folders(to, durable: false)
+  for name in io.list_names("t") { io.save("{to}/{name}", io.read("t/{name}"), durable: false) }
+}
