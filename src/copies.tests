@@ -1,7 +1,7 @@
 // The real main on copies of a table: fresh ones, incomplete ones, and mixtures of two tables.
 import io
 import server/scenarios { CommandResult, power_loss, remove_file, run_command, write_file }
-import ./samples { earlier_small, write_sample }
+import ./samples { earlier_charged, earlier_small, only, write_sample }
 import ./scenes {
   copy_table, damaged, files_in, lacks_mark, send, small_options, with_no_table, with_table,
 }
@@ -146,5 +146,13 @@ test "whatever part of a table isn't on the disk yet, what recovery reports is d
     expect run_command("{each("apply", "recover")} moved").exit_code == 0
     power_loss()
     expect run_command("dump moved") == table_before
+  })
+}
+
+test "an earlier build's mark in a new table is another table's" {
+  with_table(() => {
+    fill("t", 8, 5)
+    write_sample("t", only(["committed"], earlier_charged))
+    expect run_command("dump t") == damaged("the file `committed` is another table's")
   })
 }

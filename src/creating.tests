@@ -64,3 +64,12 @@ test "whatever fails in a second try at creating a table, it's there or can be c
     expect send(["join +11"]).stdout == "ready 0\nok 1 subscriber 0\n"
   })
 }
+
+test "a folder that has only a part of a draft and an empty mark counts as empty" {
+  with_no_table(() => {
+    write_file("t/snapshot.partial", "SUB2")
+    write_file("t/committed", "")
+    expect run_command("create t --log-budget 360 --section-rows 1").exit_code == 0
+    expect run_command("apply t").stdout == "ready 0\n"
+  })
+}

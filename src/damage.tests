@@ -1,7 +1,8 @@
 // The real main, on a table whose files have been harmed.
 import io
 import server/scenarios { CommandResult, read_file_bytes, remove_file, run_command, write_file }
-import ./scenes { damaged, files_in, send, with_table }
+import ./samples { current_charged, only, write_sample }
+import ./scenes { damaged, files_in, send, with_no_table, with_table }
 import ./workloads { busy }
 
 with scenarios
@@ -23,6 +24,13 @@ test "a table that has lost its snapshot is reported as damaged" {
     _ = run_command("apply t", input: "join +11\n")
     remove_file("t/snapshot")
     expect run_command(each("apply t", "recover t", "dump t")) == damaged("the snapshot is missing")
+  })
+}
+
+test "a log and a mark that were copied without their snapshot are reported as damaged" {
+  with_no_table(() => {
+    write_sample("t", only(["log.000000000001", "committed"], current_charged))
+    expect run_command("dump t") == damaged("the snapshot is missing")
   })
 }
 

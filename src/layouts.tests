@@ -2,10 +2,10 @@
 import io
 import server/scenarios { CommandResult, read_file_bytes, remove_file, run_command, write_file }
 import ./samples {
-  Sample, current_unused, current_used, earlier_charged, earlier_unused, earlier_used, only,
-  write_sample,
+  Sample, current_charged, current_unused, current_used, earlier_charged, earlier_unused,
+  earlier_used, only, write_sample,
 }
-import ./scenes { lacks_mark, with_no_table, with_table }
+import ./scenes { expect_replies, lacks_mark, with_no_table, with_table }
 
 with scenarios
 
@@ -89,5 +89,16 @@ test "an earlier build's log opens in its own table, with a mark, and in no new 
     expect run_command("apply old", input: "increment +7 100\nget 0\n").stdout
       == "ready 10\nok 11\n0 +7 167\n"
     expect run_command("dump old") == CommandResult { stdout: "0 +7 167\n1 +6 32\n" }
+  })
+}
+
+test "a table in today's layout opens, and takes a move" {
+  with_no_table(() => {
+    write_sample("t", current_charged)
+    expect_replies(ready: 3, exit_code: 0, exchanges: [
+      ("move +10 0 15", "ok 4 moved 15"),
+      ("get +11", "0 +11 15"),
+      ("get 1", "1 +10 15"),
+    ])
   })
 }

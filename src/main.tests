@@ -1,7 +1,7 @@
 // The real main, given a command line or a place that doesn't suit it.
 import io
 import server/scenarios { run_command, write_file }
-import ./scenes { stopped, with_table }
+import ./scenes { stopped, with_no_table, with_table }
 
 with scenarios
 
@@ -25,6 +25,14 @@ test "a command that can't start says why" {
 
     expect run_command("create u --section-rows 0").exit_code == 2
     expect run_command("--help").stdout.contains("usage")
+  })
+}
+
+test "a create that's turned down for its budget leaves no table" {
+  with_no_table(() => {
+    expect run_command("create u --log-budget 359").exit_code == 2
+    expect run_command("apply u", input: "join +1\n")
+      == stopped(2, "there's no table in that folder")
   })
 }
 

@@ -2,7 +2,7 @@
 import server/scenarios {
   CommandResult, main_host, read_file_bytes, remove_file, run_command, write_file,
 }
-import ./scenes { with_table }
+import ./scenes { expect_replies, with_table }
 
 with scenarios
 
@@ -65,5 +65,43 @@ test "recovery reports a torn end once, and cuts it off" {
     expect run_command("recover t").stdout.lines()[..2]
       == ["snapshot: empty", "log: 1 record after position 0, 25 torn bytes dropped"]
     expect read_file_bytes("t/log.000000000001") == log
+  })
+}
+
+test "recovery reports a late join, half of a swap, a move and a torn segment together" {
+  with_table(options: "--log-budget 360 --section-rows 1", () => {
+    expect_replies(ready: 0, exit_code: 0, exchanges: [
+      ("join +11", "ok 1 subscriber 0"),
+      ("join +22", "ok 2 subscriber 1"),
+      ("increment 0 50", "ok 3"),
+      ("increment 1 7", "ok 4"),
+      ("join +33", "ok 5 subscriber 2"),
+      ("swap 2 0", "ok 6"),
+      ("move 0 2 all", "ok 7 moved 50"),
+      ("increment +11 1", "ok 8"),
+      ("get 0", "0 +33 0"),
+      ("get 2", "2 +11 51"),
+    ])
+
+    write_file("t/log.000000000009", "torn")
+    report = """
+      section 0 (subscribers 0 to 0): copied at position 5
+      section 1 (subscribers 1 to 1): copied at position 6
+      section 2 (subscribers 2 to 2): copied at position 7
+      record 5 (join +33): already there
+      record 6 (swap 2 0): completed by giving +33 to subscriber 0
+      record 7 (move 0 2 50): applied
+      record 8 (increment 2 1): applied
+      snapshot: 3 subscribers in 3 sections, copied at positions 5 to 7
+      log: 4 records after position 4, 4 torn bytes dropped
+      joins: 0 applied, 1 already there
+      increments: 1 applied, 0 already there
+      swaps: 0 applied, 1 completed, 0 already there
+      moves: 1 applied, 0 already there
+      verified: 3 subscribers, and each number has one owner
+      recovered to position 8
+
+      """
+    expect run_command("recover t --details") == CommandResult { stdout: report }
   })
 }

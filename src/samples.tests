@@ -79,6 +79,21 @@ pub const current_used: Sample = [
   ("committed", "070000000000000078563412f9cf4147"),
 ]
 
+// A table that the built program wrote, after two joins and an increment.
+pub const current_charged: Sample = [
+  (
+    "snapshot",
+    "5355423271512e22001c000000000000000400000000000000000000000000000000000000000000201b6e09",
+  ),
+  (
+    "log.000000000001",
+    "0100000000000000000000000b0000000000000000000000000000000000000000000000056b6700"
+      + "0100000001000000000000000a000000000000000000000000000000000000000000000001157d27"
+      + "0200000001000000000000001e00000000000000000000000000000000000000000000005b1e3574",
+  ),
+  ("committed", "030000000000000071512e2268790068"),
+]
+
 // All that an earlier build's `create --log-budget 720 --section-rows 1` made.
 pub const earlier_small: Sample = [
   (
