@@ -1,24 +1,17 @@
-// The log on disk: segments named for their first position, such as log.000000000001.
-//
-// Beside them is the commit mark, which is the last position known to have been committed. It's
-// written after each commit with no sync, so it may be behind, but never ahead. It tells the
-// torn end of a commit that never finished, which is dropped, from damage, which is reported.
-// Without it, nothing would show that the end of the log is missing, so it's there from the start.
-// It also has the table's id, so that another table's mark isn't taken for a spoiled one.
-import crc
+// The log on disk: segments named for their first position, such as log.000000000001. The commit
+// mark beside them says how far they have to reach.
 import io
 import ./changes { Change, Position }
+import ./commit_mark { CommitMark, Reading }
 import ./damage { Damage }
 import ./outgoing { Outgoing, hold_outgoing }
 import ./pacing { Budget, record_bytes }
 import ./record
 import ./snapshot { Durable, Settings }
-import ./table_id { TableId, no_id }
+import ./table_id { TableId }
 
 const segment_prefix = "log."
 const spare_name = "log.spare"
-const mark_name = "committed"
-const max_mark_bytes = 16
 const bytes_freed_per_commit = 1 << 20
 
 // What the log has after position `base`.
@@ -26,6 +19,7 @@ pub data Contents {
   base: Position,
   changes: List<Change>,
   torn_bytes: Size,
+  mark: Reading,
   // The good records of the last segment, if a run was cut off while it wrote there.
   unsettled: Segment?,
 }
@@ -33,23 +27,6 @@ pub data Contents {
 pub data Segment { first: Position, bytes: List<u8> }
 
 pub fn has_segments(folder: io.Folder) -> Bool { not list_segments(folder).is_empty() }
-
-// Makes a new table's mark. It's written under the draft's name, so that a crash can't leave a part
-// of one, which the next try couldn't tell from a user's file.
-pub fn create(folder: io.Folder, id: TableId) {
-  claim if succeeds { io.Folder.rename(_, _, mark_name, true) returned _ }
-
-  snapshot.remove_draft(folder)
-  replace_mark(folder, Mark { id, position: 0 }, snapshot.draft_name)
-}
-
-// Whether this file is a mark that's empty or at position 0, so that replacing it loses nothing.
-pub fn is_unused_mark(folder: io.Folder, name: Str) -> Bool {
-  if name != mark_name { return false }
-  found = folder.stat(name) else return false
-  if found.kind is not :file or found.size > max_mark_bytes { return false }
-  found.size == 0 or read_mark(folder)?.position == 0
-}
 
 // Changes nothing. The log is damaged if it ends before `known_committed`, or before its mark.
 pub fn read(
@@ -61,9 +38,10 @@ pub fn read(
   claim if succeeds { result.base == base and result.end() >= known_committed }
 
   budget = settings.budget
-  marked = marked_position(folder, settings.id, base)
-  var contents = Contents { base, changes: [], torn_bytes: 0, unsettled: none }
-  for first in list_segments(folder).filter(first => first > base) {
+  segments = list_segments(folder)
+  mark = commit_mark.read(folder, settings.id, is_table_unused: base == 0 and segments.is_empty())
+  var contents = Contents { base, changes: [], torn_bytes: 0, mark, unsettled: none }
+  for first in segments.filter(first => first > base) {
     if first != contents.end() + 1 { fail missing_record(contents.end() + 1) }
     var bytes = folder.read(segment_name(first))
     if (first - 1) % budget.segment_records() != 0
@@ -79,28 +57,13 @@ pub fn read(
     good_bytes = (contents.end() + 1 - first) * record_bytes
     contents.torn_bytes = bytes.size - good_bytes
     bytes.truncate(good_bytes)
-    is_settled = contents.torn_bytes == 0 and contents.end() <= marked
+    is_settled = contents.torn_bytes == 0 and mark.reaches(contents.end())
     contents.unsettled = if is_settled { none } else { Segment { first, bytes } }
   }
 
-  if contents.end() < max(marked, known_committed) { fail missing_record(contents.end() + 1) }
+  next = contents.end() + 1
+  if next <= known_committed or mark.reaches(next) { fail missing_record(next) }
   contents
-}
-
-// Returns 0 if the mark says nothing.
-fn marked_position(folder: io.Folder, id: TableId, base: Position) -> Position {
-  found = read_mark(folder) catch io.Error { reason: :missing, .. } {
-    // Earlier builds made the mark only when they first opened the log.
-    if id == no_id and base == 0 and not has_segments(folder) { return 0 }
-    fail Damage { what: "the file `{mark_name}` is missing" }
-  }
-
-  mark = found else return 0
-  if mark.id != id {
-    fail Damage { what: "the file `{mark_name}` is another table's" }
-  }
-
-  mark.position
 }
 
 pub fn Contents.end(self) -> Position { @base + @changes.size }
@@ -119,7 +82,7 @@ pub type ChangeLog {
   pub readonly added: ProofOnly<List<Change>> = proof_only([]),  // Since it was opened.
   id: TableId,
   folder: read io.Folder,
-  mark: io.File,
+  mark: CommitMark,
   segment: io.File? = none,
   pending: List<u8> = [],
   deleted: List<Outgoing> = [],  // Segments whose space is still to be freed.
@@ -160,16 +123,8 @@ pub fn open(
   // A run has synced the rest, unless they're copies.
   for first in list_segments(folder) { folder.sync(segment_name(first)) }
 
-  // Writing over a mark that says nothing wouldn't do. A spoiled one may be too long, and a power
-  // failure could bring back what an emptied one used to say.
   end = contents.end()
-  reached = Mark { id: settings.id, position: end }
-  if not folder.exists(mark_name) or read_mark(folder) is none {
-    replace_mark(folder, reached, spare_name)
-  }
-
-  mark = folder.open_to_write(mark_name)
-  write_mark(mark, reached)
+  mark = commit_mark.open(folder, settings.id, contents.mark, end, temporary_name: spare_name)
   ChangeLog {
     budget,
     base: contents.base,
@@ -202,10 +157,10 @@ pub fn ChangeLog.add(edit self, change: Change) {
 // Makes every change that has been added durable, with one write and one sync.
 pub fn ChangeLog.commit(edit self) {
   claim if succeeds { @committed == @position }
-  claim if @committed != old @committed { io.File.sync returned _ and write_mark called }
+  claim if @committed != old @committed { io.File.sync returned _ and CommitMark.move_to called }
 
   // The mark moves only when the new records have been written, and that file synced afterward.
-  claim before write_mark(_, _) {
+  claim before CommitMark.move_to(_, _) {
     (any io.File.write_at(_, _, bytes) returned _ { bytes == old @pending })
       and after io.File.write_at(written, _, _) returned _ { io.File.sync(written) returned _ }
   }
@@ -224,7 +179,7 @@ pub fn ChangeLog.commit(edit self) {
   @segment = segment
   @pending.clear()
   @committed = @position
-  write_mark(@mark, Mark { id: @id, position: @committed })
+  @mark.move_to(@committed)
 }
 
 fn ChangeLog.free_deleted(edit self, bytes: Size) {
@@ -278,32 +233,4 @@ fn list_segments(folder: io.Folder) -> List<Position> {
       if segment_name(first) == name { first } else { none }
     })
     .sorted()
-}
-
-data Mark { id: TableId, position: Position }
-
-// The position, the id if the table has one, and a CRC-32C of both, all little-endian.
-fn mark_bytes(mark: Mark) -> List<u8> {
-  claim result.size <= max_mark_bytes
-
-  var bytes = List<u8>()
-  bytes.put_le64(u64(mark.position))
-  if mark.id != no_id { bytes.put_le32(mark.id.value) }
-  bytes.put_le32(crc.crc32c(0, bytes))
-  bytes
-}
-
-fn write_mark(file: io.File, mark: Mark) { file.write_at(0, mark_bytes(mark)) }
-
-fn replace_mark(folder: io.Folder, mark: Mark, temporary_name: Str) {
-  folder.stage(mark_name, mark_bytes(mark), at: temporary_name, durable: false)
-  folder.rename(temporary_name, mark_name)
-}
-
-// Returns none if the mark is empty, or a power failure has spoiled it.
-fn read_mark(folder: io.Folder) -> Mark? {
-  bytes = folder.read(mark_name)
-  id = if bytes.size == max_mark_bytes { TableId { value: bytes.load_le32(8) } } else { no_id }
-  mark = Mark { id, position: try Position.of(try bytes.le64(0)) }
-  if bytes == mark_bytes(mark) { mark } else { none }
 }

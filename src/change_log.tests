@@ -5,21 +5,23 @@ import ./replay { Image }
 
 with Fs, Disk, FileInfo, FileControl = FakeDisk.new()
 
-const settings = settings_of(1080)  // Three records to a segment.
+pub const settings = settings_of(1080)  // Three records to a segment.
 
 fn snapshot_at(folder: io.Folder, start: Position) -> Durable {
   image = Image { start, section_rows: 1, copied_at: [], rows: [] }
   snapshot.settle(folder, snapshot.Saved { settings, image })
 }
 
-fn reopen(folder: io.Folder) -> ChangeLog {
+pub fn reopen(folder: io.Folder) -> ChangeLog {
   open(folder, settings, read(folder, settings, 0, 0), snapshot_at(folder, 0))
 }
 
-fn increments(count: Size) -> List<Change> { List.filled_by(count, n => Change.increment(0, n)) }
+pub fn increments(count: Size) -> List<Change> {
+  List.filled_by(count, n => Change.increment(0, n))
+}
 
-fn log_of(folder: io.Folder, count: Size) -> ChangeLog {
-  create(folder, some_id)
+pub fn log_of(folder: io.Folder, count: Size) -> ChangeLog {
+  commit_mark.create(folder, some_id)
   var log = reopen(folder)
   for change in increments(count) { log.add(change) }
   log.commit()
@@ -47,7 +49,7 @@ test "a torn end is dropped, and the log carries on from before it" {
   log.add(:increment(0, 4))
   log.commit()
   expect read(folder, settings, 0, 0)
-    == Contents { base: 0, changes: increments(5), torn_bytes: 0, unsettled: none }
+    == Contents { base: 0, changes: increments(5), torn_bytes: 0, mark: :at(5), unsettled: none }
 }
 
 test "what a failed sync left in memory is put on the disk before it's built on" {
@@ -86,52 +88,6 @@ test "a gap in the log is reported even with an empty mark" {
   first = each(1, 4)
   remove_segment(folder, first)
   expect read(folder, settings, 0, 0) fails Damage(e) and e == missing_record(first)
-}
-
-test "what recovery has committed is marked, so later damage to it isn't taken for a torn end" {
-  folder = open_folder()
-  _ = log_of(folder, 2)
-  io.save("d/committed", "")
-  _ = reopen(folder)
-  io.open_to_write("d/log.000000000001").resize(record_bytes)
-  expect read(folder, settings, 0, 0) fails Damage(e) and e == missing_record(2)
-}
-
-test "whatever the mark held, once the log is opened, losing a committed record is reported" (
-  rubbish: List<u8>,
-  is_added_to_mark: Bool,
-) {
-  folder = open_folder()
-  _ = log_of(folder, 2)
-  io.save("d/committed", if is_added_to_mark { io.read("d/committed") + rubbish } else { rubbish })
-  _ = reopen(folder)
-  io.open_to_write("d/log.000000000001").resize(record_bytes)
-  expect read(folder, settings, 0, 0) fails Damage(e) and e == missing_record(2)
-}
-
-test "a mark that was emptied by hand doesn't come back with a power failure once it's been used" {
-  folder = open_folder()
-  _ = log_of(folder, 2)
-  unfit = each(Mark { id: some_id, position: 3 }, Mark { id: no_id, position: 2 })
-  io.save("d/committed", mark_bytes(unfit))
-  expect read(folder, settings, 0, 0) fails Damage { .. }
-
-  io.open_to_write("d/committed").resize(0)
-  _ = reopen(folder)
-  Disk.restart(each(0..10))
-  expect read(open_folder(), settings, 0, 0).changes == increments(2)
-}
-
-test "a mark with a damaged byte isn't believed, and one that can't be read is an error" {
-  folder = open_folder()
-  _ = log_of(folder, 2)
-  var mark = io.read("d/committed")
-  mark[each(0..16)] ^= 1
-  io.save("d/committed", mark)
-  expect read(folder, settings, 0, 0).changes == increments(2)
-
-  Fs.denied = ["d/committed"]
-  expect read(folder, settings, 0, 0) fails io.Error { reason: :denied, .. }
 }
 
 test "segments from a table with another budget are reported" {
@@ -193,7 +149,7 @@ test "a deleted segment is freed by the next commit, unless a backup links to it
 test "a commit frees as much of the deleted segments as it writes, even if that's a lot" {
   folder = open_folder()
   large = settings_of(36 << 20)
-  create(folder, some_id)
+  commit_mark.create(folder, some_id)
   var log = open(folder, large, read(folder, large, 0, 0), snapshot_at(folder, 0))
   for change in increments(large.budget.lap_records()) { log.add(change) }
   log.trim(snapshot_at(folder, large.budget.lap_records()))

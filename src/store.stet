@@ -2,6 +2,7 @@
 import io
 import ./change_log { ChangeLog }
 import ./changes { Change, Row, is_possible, is_table_after, never_shrinks }
+import ./commit_mark
 import ./history { Run, copy_is_true }
 import ./outgoing { Outgoing, hold_outgoing }
 import ./recovery { Recovery }
@@ -13,10 +14,10 @@ pub data NotEmpty {}
 // Makes an empty table. The caller holds the folder's lock.
 pub fn create(folder: io.Folder, settings: Settings) {
   // The snapshot makes it a table, which would be damaged without its mark.
-  claim before Draft.publish(_, _) { change_log.create(folder, settings.id) returned _ }
+  claim before Draft.publish(_, _) { commit_mark.create(folder, settings.id) returned _ }
 
   check_empty(folder)
-  change_log.create(folder, settings.id)
+  commit_mark.create(folder, settings.id)
   _ = snapshot.begin(folder, settings, 0, 0).publish(committed: 0)
 }
 
@@ -27,9 +28,7 @@ pub fn check_empty(folder: io.Folder) {
   // yet. Whoever is turned away will take that table to be there, so make sure of it.
   folder.sync()
   for name in folder.list_names() {
-    if name != snapshot.draft_name and not change_log.is_unused_mark(folder, name) {
-      fail NotEmpty {}
-    }
+    if name != snapshot.draft_name and not commit_mark.is_unused(folder, name) { fail NotEmpty {} }
   }
 }
 
