@@ -4,7 +4,7 @@
 import crc
 import ./changes { Change, Count, Half, Id, PhoneNumber, Position }
 import ./pacing { record_bytes }
-import ./table_id { TableId }
+import ./table_id { TableId, no_id }
 
 const join_kind: u32 = 1
 const increment_kind: u32 = 2
@@ -75,5 +75,10 @@ pub fn decode(record: [u8], position: Position, table_id: TableId) -> Change? {
 }
 
 fn checksum(body: [u8], position: Position, table_id: TableId) -> u32 {
+  // With no id, it's the checksum that earlier builds wrote.
+  claim if table_id == no_id {
+    result == crc.crc32c(crc.crc32c(0, u64(position).le_bytes()), body)
+  }
+
   crc.crc32c(crc.crc32c(table_id.value, u64(position).le_bytes()), body)
 }

@@ -1,5 +1,4 @@
 import codec
-import ./table_id { no_id }
 
 test "a record's layout on disk stays as it is" {
   expect codec.hex(encode(:increment(2, 0x105), 7, no_id))

@@ -2,6 +2,7 @@
 pub data TableId { value: u32 }
 
 // Earlier builds gave a table no id. Such a table keeps their layout for good.
+// This has to be 0. A record's checksum starts from the id, and theirs started from 0.
 pub const no_id = TableId { value: 0 }
 
 pub fn draw() -> TableId {
