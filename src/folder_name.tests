@@ -1,6 +1,5 @@
 // The real main, when the power fails and a part of the table's name wasn't on the disk yet.
 import file_details
-import io
 import server/scenarios { CommandResult, power_loss, run_command }
 import ./scenes { copy_table, with_no_table }
 import ./workloads { busy }
@@ -133,4 +132,11 @@ test "a table can be used below a folder that its user may pass through, but not
     file_details.chmod(each<Path>("top", "top/deep"), 0o100)
     expect run_command("apply top/deep/t", input: "join +11\n").exit_code == 0
   })
+}
+
+test "a name's leading parts leave out dots, and there are none if it turns back" {
+  expect leading_parts("a/b/c") == ["a", "a/b"]
+  expect leading_parts("/a//b/./c/.") == ["/a", "/a//b"]
+  expect leading_parts("./../../a/b/") == ["./../../a"]
+  expect leading_parts(each("a", ".", "..", "/", "a/b/../c", "a/b/c/..")) == []
 }

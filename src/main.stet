@@ -15,6 +15,7 @@ import ./report
 import ./session
 import ./snapshot
 import ./store
+import ./table_folder
 import ./table_id
 
 // Segments are removed only by the function that checks them against a durable snapshot.
@@ -39,7 +40,7 @@ claim never uses snapshot.Draft.publish except [store.create, store.Store.keep_p
 // through the folder that it opened.
 claim never uses files except [
   io.make_private_folders,
-  lock,
+  table_folder.lock,
   io.Folder.create_new,
   io.Folder.exists,
   io.Folder.list_names,
@@ -62,8 +63,8 @@ claim never uses files except [
 // Given a folder that others can use, this call advises its user to shut them out. So it's made
 // only where there's no folder yet, or one that has been found fit for a table.
 claim before io.make_private_folders(path, _) {
-  (lock(path, _) failed io.Error { reason: :missing | :not_folder, .. })
-    or any lock(given, _) returned locked {
+  (table_folder.lock(path, _) failed io.Error { reason: :missing | :not_folder, .. })
+    or any table_folder.lock(given, _) returned locked {
       given == path and store.check_empty(locked.folder) returned _
     }
 }
@@ -71,7 +72,7 @@ claim before io.make_private_folders(path, _) {
 // What's repaired is what was read under that lock. Otherwise another command's updates could come
 // in between, and be written over.
 claim before recovery.recover(folder) {
-  any lock(_, _) returned locked { locked.folder == folder }
+  any table_folder.lock(_, _) returned locked { locked.folder == folder }
 }
 
 claim before store.repair(folder, recovered) {
@@ -85,7 +86,7 @@ claim before store.repair(folder, _) { was_locked_alone(folder) }
 claim never uses files except [
   files.read,
   io.make_private_folders,
-  lock,
+  table_folder.lock,
   store.check_empty,
   store.create,
   store.repair,
@@ -93,7 +94,7 @@ claim never uses files except [
 ]
 
 spec fn was_locked_alone(folder: io.Folder) -> Bool {
-  any lock(_, shared) returned locked { locked.folder == folder and not shared }
+  any table_folder.lock(_, shared) returned locked { locked.folder == folder and not shared }
 }
 
 const exit_refused = 1
@@ -120,95 +121,20 @@ data Recover {
 Command is cli.Cli
 Create is cli.Cli { log_budget as "--log-budget SIZE" }
 
-table CannotStart | message: Str {
-  bad_budget      | "--log-budget must be a size of at least 360 bytes"
-  not_folder      | "that isn't a folder"
-  no_table        | "there's no table in that folder"
-  in_use          | "the table is in use by another command"
-}
-
-// An open folder, which stays locked until this is dropped.
-type Locked { folder: io.Folder, held: io.Lock }
-
-fn lock(path: Path, shared: Bool) -> Locked {
-  claim never uses files except [files.read, io.Folder.open_to_edit, io.Folder.lock, sync_name]
-  claim if succeeds { io.Folder.lock(result.folder, shared: shared) returned _ }
-  claim if succeeds and not shared { sync_name(path) returned _ }
-
-  folder = if shared { io.Folder.open_to_read(path) } else { io.Folder.open_to_edit(path) }
-  held = folder.lock(wait: 0s, shared: shared) catch io.Error { reason: :busy, .. } {
-    fail CannotStart.in_use
-  }
-
-  // The folder may just have been copied or moved, and no update is safer than its name.
-  if not shared { sync_name(path) }
-  Locked { folder, held }
-}
-
-// Makes each part of the name durable as it was given, and then each part of the real one. That's
-// elsewhere if the folder was given as `.` or by a link. The limits don't reach the links in
-// between, which another link leads to.
-fn sync_name(path: Path) {
-  claim never uses files except [files.read, io.sync_parent]
-
-  io.sync_parent(path)
-
-  // Check can't trace these paths, and warns. But they're the argument's own, and the limits allow
-  // a sync of each folder on the way there.
-  for leading in leading_parts(path.display()) { io.sync_parent(system.any_path(leading)) }
-  var real = system.any_path(io.real_path(path))
-  loop {
-    io.sync_parent(real)
-    real = real.parent() else return
-  }
-}
-
-// For a/b/c, these are a and a/b. There are none if a `..` comes after a name, since the limits
-// then deny a sync of any folder that's off the real path.
-fn leading_parts(name: Str) -> List<Text> {
-  var parts = List<Text>(), so_far = ""
-  for part in name.split('/') {
-    if part == ".." and not parts.is_empty() { return [] }
-    so_far.add(part)
-    if part is not ("" | "." | "..") { parts.push(so_far) }
-    so_far.push('/')
-  }
-
-  _ = parts.pop()
-  parts
-}
-
-fn lock_table(path: Path, shared: Bool = false) -> Locked {
-  locked = lock(path, shared) catch io.Error { reason: :missing | :not_folder, .. } {
-    fail CannotStart.no_table
-  }
-
-  if locked.folder.exists(snapshot.file_name) { return locked }
-  if change_log.has_segments(locked.folder) { fail Damage { what: "the snapshot is missing" } }
-  fail CannotStart.no_table
-}
+data BadBudget {}
 
 fn create(path: Path, options: Create) {
-  size = settings.SizeBase.binary.parse_size(options.log_budget) else fail CannotStart.bad_budget
-  budget = Budget { bytes: BudgetBytes.of(size) else fail CannotStart.bad_budget }
-  locked = lock(path, shared: false) catch io.Error { reason: :missing | :not_folder, .. } {
-    io.make_private_folders(path) catch io.Error { reason: :not_folder, .. } {
-      fail CannotStart.not_folder
-    }
-
-    lock(path, shared: false)
-  }
-
-  // The folder is there by now. The second call turns down one that another user may have planted,
-  // and warns of one that others can use.
+  size = settings.SizeBase.binary.parse_size(options.log_budget) else fail BadBudget {}
+  budget = Budget { bytes: BudgetBytes.of(size) else fail BadBudget {} }
+  locked = table_folder.lock_or_make(path)
   store.check_empty(locked.folder)
-  io.make_private_folders(path)
+  table_folder.check_privacy(path)
   id = table_id.draw()
   store.create(locked.folder, snapshot.Settings { id, budget, section_rows: options.section_rows })
 }
 
 fn apply(path: Path) -> u8 {
-  locked = lock_table(path)
+  locked = table_folder.lock_table(path)
   recovered = recovery.recover(locked.folder)
   summary = report.summary(recovered)
   var open = store.open(locked.folder, recovered)
@@ -217,7 +143,7 @@ fn apply(path: Path) -> u8 {
 }
 
 fn recover(path: Path, options: Recover) {
-  locked = lock_table(path)
+  locked = table_folder.lock_table(path)
   recovered = recovery.recover(locked.folder)
   _ = store.repair(locked.folder, recovered)
   io.with_stdout(add => {
@@ -227,9 +153,9 @@ fn recover(path: Path, options: Recover) {
 }
 
 fn dump(path: Path) {
-  claim never uses files except [files.read, lock]
+  claim never uses files except [files.read, table_folder.lock]
 
-  locked = lock_table(path, shared: true)
+  locked = table_folder.lock_table(path, shared: true)
   recovered = recovery.recover(locked.folder)
   var line = ""
   io.with_stdout(
@@ -260,7 +186,8 @@ fn main() -> u8 {
   command = cli.read<Command>("subtable") catch e { return cli.report(e) }
   run(command) catch e {
     match e {
-      CannotStart(reason) => stop(exit_cannot_start, reason.message)
+      BadBudget(_) => stop(exit_cannot_start, "--log-budget must be a size of at least 360 bytes")
+      table_folder.Unfit(reason) => stop(exit_cannot_start, reason.message)
       store.NotEmpty(_) => stop(exit_cannot_start, "that folder isn't empty")
       Damage(damage) => stop(exit_damaged, "the table is damaged: {damage.what}")
       io.Error(failure) => stop(exit_io_failed, failure.unquoted())

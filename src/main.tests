@@ -35,10 +35,3 @@ test "a create that's turned down for its budget leaves no table" {
       == stopped(2, "there's no table in that folder")
   })
 }
-
-test "a name's leading parts leave out dots, and there are none if it turns back" {
-  expect leading_parts("a/b/c") == ["a", "a/b"]
-  expect leading_parts("/a//b/./c/.") == ["/a", "/a//b"]
-  expect leading_parts("./../../a/b/") == ["./../../a"]
-  expect leading_parts(each("a", ".", "..", "/", "a/b/../c", "a/b/c/..")) == []
-}

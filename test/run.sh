@@ -60,8 +60,8 @@ mkdir -m 755 empty
 expect_exit 0 "$PROGRAM" create empty
 expect_text err 'chmod 700'
 
-# The limits bind only the built program, which passes over a sync that they deny, and says so on
-# standard error. So that has to be empty.
+# Only the built program is held to the access that package.stet grants. It passes over a sync
+# that's denied, and says so on standard error. So that has to be empty.
 odd=$(printf 'caf\351')
 mkdir -p srv/deep "$odd" real
 ln -s "../../$odd" srv/deep/first
