@@ -15,7 +15,12 @@ pub fn settings_of(budget_bytes: Int, section_rows: Int = 1) -> Settings {
   Settings { id: some_id, budget: Budget { bytes: budget_bytes }, section_rows }
 }
 
+pub fn create_table(budget_bytes: Int, section_rows: Int) {
+  folder = open_folder()
+  store.create(store.check_empty(folder), settings_of(budget_bytes, section_rows))
+}
+
 pub fn new_store(folder: io.Folder, budget_bytes: Int, section_rows: Int) -> Store {
-  store.create(folder, settings_of(budget_bytes, section_rows))
+  create_table(budget_bytes, section_rows)
   store.open(folder, recover(folder))
 }

@@ -80,7 +80,7 @@ claim before store.repair(folder, recovered) {
 }
 
 // No file is changed until the folder has been locked against every other command.
-claim before store.create(folder, _) { was_locked_alone(folder) }
+claim before store.create(empty, _) { was_locked_alone(empty.folder) }
 claim before store.repair(folder, _) { was_locked_alone(folder) }
 
 claim never uses files except [
@@ -127,10 +127,10 @@ fn create(path: Path, options: Create) {
   size = settings.SizeBase.binary.parse_size(options.log_budget) else fail BadBudget {}
   budget = Budget { bytes: BudgetBytes.of(size) else fail BadBudget {} }
   locked = table_folder.lock_or_make(path)
-  store.check_empty(locked.folder)
+  empty = store.check_empty(locked.folder)
   table_folder.check_privacy(path)
   id = table_id.draw()
-  store.create(locked.folder, snapshot.Settings { id, budget, section_rows: options.section_rows })
+  store.create(empty, snapshot.Settings { id, budget, section_rows: options.section_rows })
 }
 
 fn apply(path: Path) -> u8 {

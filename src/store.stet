@@ -11,17 +11,12 @@ import ./subscribers { Refusal, Table, Update, is_change_for }
 
 pub data NotEmpty {}
 
-// Makes an empty table. The caller holds the folder's lock.
-pub fn create(folder: io.Folder, settings: Settings) {
-  // The snapshot makes it a table, which would be damaged without its mark.
-  claim before Draft.publish(_, _) { commit_mark.create(folder, settings.id) returned _ }
+// Only `check_empty` can make one, so a table is never created over anything.
+pub check EmptyFolder { pub folder: read io.Folder }
 
-  check_empty(folder)
-  commit_mark.create(folder, settings.id)
-  _ = snapshot.begin(folder, settings, 0, 0).publish(committed: 0)
-}
+pub fn check_empty(folder: io.Folder) -> EmptyFolder {
+  from folder
 
-pub fn check_empty(folder: io.Folder) {
   claim never uses files except [files.read, io.Folder.sync]
 
   // An earlier try may have left its draft and its mark, or a table whose name isn't on the disk
@@ -30,6 +25,17 @@ pub fn check_empty(folder: io.Folder) {
   for name in folder.list_names() {
     if name != snapshot.draft_name and not commit_mark.is_unused(folder, name) { fail NotEmpty {} }
   }
+
+  EmptyFolder { folder }
+}
+
+// Makes an empty table. The caller has held the folder's lock since before it was checked.
+pub fn create(empty: EmptyFolder, settings: Settings) {
+  // The snapshot makes it a table, which would be damaged without its mark.
+  claim before Draft.publish(_, _) { commit_mark.create(empty.folder, settings.id) returned _ }
+
+  commit_mark.create(empty.folder, settings.id)
+  _ = snapshot.begin(empty.folder, settings, 0, 0).publish(committed: 0)
 }
 
 // After any failure but a Refusal, drop the store: the table may be ahead of the disk.

@@ -2,7 +2,7 @@ import sim
 import system { FakeDisk }
 import ./changes { Row }
 import ./damage { Damage }
-import ./fixtures { new_store, open_folder, settings_of }
+import ./fixtures { create_table, new_store, open_folder }
 import ./recovery { recover }
 import ./subscribers { Refusal, Who }
 
@@ -94,7 +94,7 @@ test "after every commit, recovery gives the model's table and the log is within
   steps: List<Step>,
 ) {
   budget_bytes = 360 * segment_records
-  create(open_folder(), settings_of(budget_bytes, section_rows))
+  create_table(budget_bytes, section_rows)
 
   charges = List.filled_by(5, n => Step.increment(:id(n), 2 * n))  // So there's something to move.
   all_steps = List.filled_by(5, n => Step.join(n)) + charges + steps
@@ -305,8 +305,8 @@ test "recovery turns down a change to a subscriber who isn't there" {
 
 test "a table isn't created over another" {
   folder = open_folder()
-  store = new_store(folder, 360, 2)
-  expect create(folder, store.settings) fails NotEmpty {}
+  _ = new_store(folder, 360, 2)
+  expect create_table(360, 2) fails NotEmpty {}
 }
 
 // Five joins, and then swaps and increments for three laps of a 720-byte log.
@@ -346,7 +346,7 @@ const max_steps = 200
 
 test "a fault at any step, and a power failure in the next run, lose and repeat nothing" {
   set_time_limit(120s)
-  create(open_folder(), settings_of(720, 2))
+  create_table(720, 2)
   step = each(0..=max_steps)
   fault = each(Fault.all)
   var acknowledged = 0
