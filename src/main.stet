@@ -18,85 +18,6 @@ import ./store
 import ./table_folder
 import ./table_id
 
-// Segments are removed only by the function that checks them against a durable snapshot.
-claim never uses change_log.remove_segment except [change_log.remove_covered]
-
-claim never uses io.Folder.remove except [
-  change_log.remove_segment,
-  change_log.remove_spare,
-  snapshot.remove_draft,
-]
-
-// Nor is one cut short, but for a deleted one.
-claim never uses io.File.resize except [outgoing.Outgoing.cut_to]
-
-// The only snapshot that's taken to be durable without being published is the one found at startup.
-claim never uses snapshot.settle except [store.repair]
-
-// Every snapshot but a new table's empty one comes from the function that proves it true.
-claim never uses snapshot.Draft.publish except [store.create, store.Store.keep_pace]
-
-// A name can come to lead to another folder. So only `lock` looks it up, and every file is reached
-// through the folder that it opened.
-claim never uses files except [
-  io.make_private_folders,
-  table_folder.lock,
-  io.Folder.create_new,
-  io.Folder.exists,
-  io.Folder.list_names,
-  io.Folder.open,
-  io.Folder.open_to_write,
-  io.Folder.read,
-  io.Folder.remove,
-  io.Folder.rename,
-  io.Folder.stage,
-  io.Folder.stat,
-  io.Folder.sync,
-  io.File.read_exact,
-  io.File.resize,
-  io.File.size,
-  io.File.sync,
-  io.File.write_at,
-  file_details.metadata_of,
-]
-
-// Given a folder that others can use, this call advises its user to shut them out. So it's made
-// only where there's no folder yet, or one that has been found fit for a table.
-claim before io.make_private_folders(path, _) {
-  (table_folder.lock(path, _) failed io.Error { reason: :missing | :not_folder, .. })
-    or any table_folder.lock(given, _) returned locked {
-      given == path and store.check_empty(locked.folder) returned _
-    }
-}
-
-// What's repaired is what was read under that lock. Otherwise another command's updates could come
-// in between, and be written over.
-claim before recovery.recover(folder) {
-  any table_folder.lock(_, _) returned locked { locked.folder == folder }
-}
-
-claim before store.repair(folder, recovered) {
-  any recovery.recover(read_from) returned found { read_from == folder and found == recovered }
-}
-
-// No file is changed until the folder has been locked against every other command.
-claim before store.create(empty, _) { was_locked_alone(empty.folder) }
-claim before store.repair(folder, _) { was_locked_alone(folder) }
-
-claim never uses files except [
-  files.read,
-  io.make_private_folders,
-  table_folder.lock,
-  store.check_empty,
-  store.create,
-  store.repair,
-  session.serve,
-]
-
-spec fn was_locked_alone(folder: io.Folder) -> Bool {
-  any table_folder.lock(_, shared) returned locked { locked.folder == folder and not shared }
-}
-
 const exit_refused = 1
 const exit_cannot_start = 2
 const exit_damaged = 3
@@ -183,6 +104,17 @@ fn stop(exit_code: u8, message: Str) -> u8 {
 }
 
 fn main() -> u8 {
+  // Only these steps do more to files than read them. The claims below say when they may run.
+  claim never uses files except [
+    files.read,
+    io.make_private_folders,
+    table_folder.lock,
+    store.check_empty,
+    store.create,
+    store.repair,
+    session.serve,
+  ]
+
   command = cli.read<Command>("subtable") catch e { return cli.report(e) }
   run(command) catch e {
     match e {
@@ -193,4 +125,77 @@ fn main() -> u8 {
       io.Error(failure) => stop(exit_io_failed, failure.unquoted())
     }
   }
+}
+
+// The rest of this file says which code may touch a table's files, and when. These claims are about
+// the whole program, so they have to be in main's file.
+
+// Segments are removed only by the function that checks them against a durable snapshot.
+claim never uses change_log.remove_segment except [change_log.remove_covered]
+
+// No file is removed but a segment, its spare copy or a snapshot's draft.
+claim never uses io.Folder.remove except [
+  change_log.remove_segment,
+  change_log.remove_spare,
+  snapshot.remove_draft,
+]
+
+// The only files that are cut short are deleted segments and replaced snapshots, as they're freed.
+claim never uses io.File.resize except [outgoing.Outgoing.cut_to]
+
+// The only snapshot that's taken to be durable without being published is the one found at startup.
+claim never uses snapshot.settle except [store.repair]
+
+// Every snapshot but a new table's empty one comes from the function that proves it true.
+claim never uses snapshot.Draft.publish except [store.create, store.Store.keep_pace]
+
+// A name can come to lead to another folder. So only `lock` looks it up, and every file is reached
+// through the folder that it opened.
+claim never uses files except [
+  io.make_private_folders,
+  table_folder.lock,
+  io.Folder.create_new,
+  io.Folder.exists,
+  io.Folder.list_names,
+  io.Folder.open,
+  io.Folder.open_to_write,
+  io.Folder.read,
+  io.Folder.remove,
+  io.Folder.rename,
+  io.Folder.stage,
+  io.Folder.stat,
+  io.Folder.sync,
+  io.File.read_exact,
+  io.File.resize,
+  io.File.size,
+  io.File.sync,
+  io.File.write_at,
+  file_details.metadata_of,
+]
+
+// Given a folder that others can use, this call advises its user to shut them out. So it's made
+// only where there's no folder yet, or one that has been found fit for a table.
+claim before io.make_private_folders(path, _) {
+  (table_folder.lock(path, _) failed io.Error { reason: :missing | :not_folder, .. })
+    or any table_folder.lock(given, _) returned locked {
+      given == path and store.check_empty(locked.folder) returned _
+    }
+}
+
+// What's repaired is what was read under that lock. Otherwise another command's updates could come
+// in between, and be written over.
+claim before recovery.recover(folder) {
+  any table_folder.lock(_, _) returned locked { locked.folder == folder }
+}
+
+claim before store.repair(folder, recovered) {
+  any recovery.recover(read_from) returned found { read_from == folder and found == recovered }
+}
+
+// No file is changed until the folder has been locked against every other command.
+claim before store.create(empty, _) { was_locked_alone(empty.folder) }
+claim before store.repair(folder, _) { was_locked_alone(folder) }
+
+spec fn was_locked_alone(folder: io.Folder) -> Bool {
+  any table_folder.lock(_, shared) returned locked { locked.folder == folder and not shared }
 }
