@@ -3,15 +3,15 @@ import io
 import ./change_log
 import ./changes { Row, is_table_after }
 import ./damage { Damage }
-import ./replay { Misfit, Outcome, is_snapshot_of }
+import ./replay { Misfit, Missing, is_snapshot_of }
 import ./snapshot
 import ./subscribers { SharedNumber, Table }
 
-// `outcomes` says what was done with each of the log's changes.
+// `missing` says how much the snapshot lacked of each of the log's changes.
 pub data Recovery {
   saved: snapshot.Saved,
   log: change_log.Contents,
-  outcomes: List<Outcome>,
+  missing: List<Missing>,
   live: Table,
 }
 
@@ -48,5 +48,5 @@ pub fn recover(folder: io.Folder) -> Recovery {
     fail Damage { what: "subscribers {both.first} and {both.second} both own +{both.number}" }
   }
 
-  Recovery { saved, log, outcomes: take replayed.outcomes, live }
+  Recovery { saved, log, missing: take replayed.missing, live }
 }

@@ -1,7 +1,7 @@
 // Turns a snapshot whose sections were copied at different times into the table at the log's end.
 import ./changes {
-  Change, Count, Id, Position, Row, is_possible, never_shrinks, is_row_after, is_table_after,
-  max_count, size_after,
+  Change, Count, Id, PhoneNumber, Position, Row, is_possible, never_shrinks, is_row_after,
+  is_table_after, max_count, size_after,
 }
 
 pub type SectionRows = Int where 1 <= it <= 1 << 56  // As many as a list can hold.
@@ -16,11 +16,11 @@ pub data Image {
   rows: List<Row>,
 } where rows.size <= copied_at.size * section_rows
 
-// What the replay did with a change. A refusal leaves it nothing to do, and so is already there.
-// Only a swap's halves are told apart: a move is applied if either of its sides was missing.
-pub type Outcome = applied | already_there | first_half_applied | second_half_applied
+// How much of a change the snapshot lacked, which is what the replay applied. A swap and a move
+// have a half for each subscriber, in the order that they name them.
+pub type Missing = nothing | first_half | second_half | everything
 
-pub data Replayed { rows: List<Row>, outcomes: List<Outcome> }
+pub data Replayed { rows: List<Row>, missing: List<Missing> }
 
 // The change at this position can't follow from the snapshot and the changes before it.
 pub data Misfit { position: Position }
@@ -47,7 +47,7 @@ pub fn replay(image: Image, log: [Change]) -> Replayed {
     if is_snapshot_of(image, base, log) and is_possible(base, log) { succeeds }
   }
 
-  var rows = copy image.rows, outcomes = List<Outcome>()
+  var rows = copy image.rows, missing = List<Missing>()
   for done, change in log {
     invariant every base: [Row] {
       if is_snapshot_of(image, base, log) { has_caught_up(rows, image, base, log, done) }
@@ -62,10 +62,10 @@ pub fn replay(image: Image, log: [Change]) -> Replayed {
       never_shrinks(base, log, done)  // Even those who leave keep their rows.
     }
 
-    outcomes.push(apply_missing(edit rows, image, image.start + done + 1, change))
+    missing.push(apply_missing(edit rows, image, image.start + done + 1, change))
   }
 
-  Replayed { rows, outcomes }
+  Replayed { rows, missing }
 }
 
 // Each row has had the first `done` changes, and any more that its section was copied with.
@@ -84,82 +84,74 @@ fn Image.position_of(self, id: Id) -> Position {
   if id < @rows.size { @copied_at[id / @section_rows] } else { @start }
 }
 
+// What a change does to one subscriber.
+type Effect =
+  | join(PhoneNumber)
+  | credit(Count)
+  | debit(Count)
+  | renumber(PhoneNumber)
+  | leave
+  | rejoin(PhoneNumber)
+
 fn apply_missing(
   edit rows: List<Row>,
   image: Image,
   position: Position,
   change: Change,
-) -> Outcome {
+) -> Missing {
   match change {
-    :join(id, number) => {
-      if position <= image.position_of(id) { return :already_there }
-      if id != rows.size { fail Misfit { position } }
-      rows.push(Row { number, counter: 0 })
-      :applied
-    }
-    :increment(id, amount) => {
-      if position <= image.position_of(id) { return :already_there }
-      add_to_counter(edit rows, id, amount, position)
-      :applied
-    }
-    :swap(first, second) => {
-      if first.id >= rows.size or second.id >= rows.size { fail Misfit { position } }
-      lacks_first = position > image.position_of(first.id)
-      lacks_second = position > image.position_of(second.id)
-
-      // A side that has its half already may have left since.
-      if lacks_first and not has_number(rows, first.id) { fail Misfit { position } }
-      if lacks_second and not has_number(rows, second.id) { fail Misfit { position } }
-      if lacks_first { rows[first.id].number = first.number }
-      if lacks_second { rows[second.id].number = second.number }
-      swap_outcome(lacks_first, lacks_second)
-    }
-    :renumber(id, number) => {
-      if position <= image.position_of(id) { return :already_there }
-      if not has_number(rows, id) { fail Misfit { position } }
-      rows[id].number = number
-      :applied
-    }
-    :leave(id) => {
-      if position <= image.position_of(id) { return :already_there }
-      if not has_number(rows, id) { fail Misfit { position } }
-      rows[id].number = none
-      :applied
-    }
-    :rejoin(id, number) => {
-      if position <= image.position_of(id) { return :already_there }
-      if id >= rows.size or has_number(rows, id) { fail Misfit { position } }
-      rows[id].number = number
-      :applied
-    }
-    :move(from, to, amount) => {
-      if from == to { fail Misfit { position } }
-      lacks_debit = position > image.position_of(from)
-      lacks_credit = position > image.position_of(to)
-
-      // A side that has its half already may hold anything by now, or have left.
-      if lacks_debit {
-        if not has_number(rows, from) or amount > rows[from].counter { fail Misfit { position } }
-        rows[from].counter -= amount
-      }
-
-      if lacks_credit { add_to_counter(edit rows, to, amount, position) }
-      if lacks_debit or lacks_credit { :applied } else { :already_there }
-    }
-    :refusal => :already_there
+    :join(id, number) => whole(catch_up(edit rows, image, position, id, :join(number)))
+    :increment(id, amount) => whole(catch_up(edit rows, image, position, id, :credit(amount)))
+    :renumber(id, number) => whole(catch_up(edit rows, image, position, id, :renumber(number)))
+    :leave(id) => whole(catch_up(edit rows, image, position, id, :leave))
+    :rejoin(id, number) => whole(catch_up(edit rows, image, position, id, :rejoin(number)))
+    :swap(first, second) => halves(
+      catch_up(edit rows, image, position, first.id, :renumber(first.number)),
+      catch_up(edit rows, image, position, second.id, :renumber(second.number)),
+    )
+    :move(from, to, _) if from == to => fail Misfit { position }
+    :move(from, to, amount) => halves(
+      catch_up(edit rows, image, position, from, :debit(amount)),
+      catch_up(edit rows, image, position, to, :credit(amount)),
+    )
+    :refusal => :nothing  // It changes nobody, so no snapshot can lack it.
   }
 }
 
-fn add_to_counter(edit rows: [Row], id: Id, amount: Count, position: Position) {
-  if not has_number(rows, id) or amount > max_count - rows[id].counter { fail Misfit { position } }
-  rows[id].counter += amount
+// Gives a subscriber the effect if the snapshot lacks it, and returns whether it did. A row that
+// has it already isn't looked at, since it may hold anything by now, or have left.
+// It's inline so that each call keeps just its own effect's arm, which makes recovery faster.
+inline fn catch_up(
+  edit rows: List<Row>,
+  image: Image,
+  position: Position,
+  id: Id,
+  effect: Effect,
+) -> Bool {
+  if position <= image.position_of(id) { return false }
+
+  is_current = id < rows.size and rows[id].number is not none
+  match effect {
+    :join(number) if id == rows.size => rows.push(Row { number, counter: 0 })
+    :credit(amount) if is_current and amount <= max_count - rows[id].counter =>
+      rows[id].counter += amount
+    :debit(amount) if is_current and amount <= rows[id].counter => rows[id].counter -= amount
+    :renumber(number) if is_current => rows[id].number = number
+    :leave if is_current => rows[id].number = none
+    :rejoin(number) if id < rows.size and not is_current => rows[id].number = number
+    else => fail Misfit { position }
+  }
+
+  true
 }
 
-fn has_number(rows: [Row], id: Id) -> Bool { id < rows.size and rows[id].number is not none }
+fn whole(was_missing: Bool) -> Missing {
+  if was_missing { :everything } else { :nothing }
+}
 
-table swap_outcome(lacks_first: Bool, lacks_second: Bool) -> Outcome {
-  true  | true  => :applied
-  true  | false => :first_half_applied
-  false | true  => :second_half_applied
-  false | false => :already_there
+table halves(first_was_missing: Bool, second_was_missing: Bool) -> Missing {
+  true  | true  => :everything
+  true  | false => :first_half
+  false | true  => :second_half
+  false | false => :nothing
 }

@@ -16,18 +16,18 @@ test "a swap between the copies of its two sections gets just its missing half" 
   // The snapshot has 100 twice, and only the log knows of 200.
   early_first = replay(image_of([10, 11], [(100, 0), (100, 0)]), [exchange])
   expect early_first.rows == rows_of([(200, 0), (100, 0)])
-  expect early_first.outcomes == [:first_half_applied]
+  expect early_first.missing == [:first_half]
 
   early_second = replay(image_of([11, 10], [(200, 0), (200, 0)]), [exchange])
   expect early_second.rows == early_first.rows
-  expect early_second.outcomes == [:second_half_applied]
+  expect early_second.missing == [:second_half]
 }
 
 test "an increment at the very position of a copy isn't repeated, and the next isn't skipped" {
   log: [Change] = [:increment(1, 5), :increment(1, 7), :increment(0, 1)]
   replayed = replay(image_of([10, 11], [(100, 0), (200, 5)]), log)
   expect replayed.rows == rows_of([(100, 1), (200, 12)])
-  expect replayed.outcomes == [:already_there, :applied, :applied]
+  expect replayed.missing == [:nothing, :everything, :everything]
 }
 
 test "a number that passes from an early section to a late one ends with its last owner" {
@@ -35,7 +35,7 @@ test "a number that passes from an early section to a late one ends with its las
   log: [Change] = [:renumber(0, 300), :renumber(1, 100)]
   replayed = replay(image_of([10, 12], [(100, 1), (100, 2)]), log)
   expect replayed.rows == rows_of([(300, 1), (100, 2)])
-  expect replayed.outcomes == [:applied, :already_there]
+  expect replayed.missing == [:everything, :nothing]
 }
 
 test "a change that can't follow from the snapshot is reported" {
@@ -58,14 +58,14 @@ test "a change that can't follow from the snapshot is reported" {
 test "a swap is completed even though its other side had left by the time they were copied" {
   replayed = replay(image_of([10, 12], [(100, 1), (none, 2)]), [exchange, :leave(1)])
   expect replayed.rows == rows_of([(200, 1), (none, 2)])
-  expect replayed.outcomes == [:first_half_applied, :already_there]
+  expect replayed.missing == [:first_half, :nothing]
 }
 
 test "someone who was copied while they had left is brought back, and then charged" {
   log: [Change] = [:increment(1, 2), :leave(1), :rejoin(1, 300), :increment(1, 5)]
   replayed = replay(image_of([10, 12], [(100, 1), (none, 2)]), log)
   expect replayed.rows == rows_of([(100, 1), (300, 7)])
-  expect replayed.outcomes == [:already_there, :already_there, :applied, :applied]
+  expect replayed.missing == [:nothing, :nothing, :everything, :everything]
 }
 
 test "a change to someone who has left is reported" {
@@ -83,14 +83,19 @@ test "a change to someone who has left is reported" {
 }
 
 test "each side of a move is made once, whichever was copied first" {
-  (has_debit, has_credit) = (each(false, true), each(false, true))
+  (has_debit, has_credit, missing) = each<(Bool, Bool, Missing)>(
+    (false, false, :everything),
+    (false, true, :first_half),
+    (true, false, :second_half),
+    (true, true, :nothing),
+  )
   image = image_of(
     [if has_debit { 11 } else { 10 }, if has_credit { 11 } else { 10 }],
     [(100, if has_debit { 2 } else { 9 }), (200, if has_credit { 8 } else { 1 })],
   )
   replayed = replay(image, [:move(0, 1, 7)])
   expect replayed.rows == rows_of([(100, 2), (200, 8)])
-  expect replayed.outcomes == [if has_debit and has_credit { :already_there } else { :applied }]
+  expect replayed.missing == [missing]
 }
 
 test "a move is completed even though its other side was empty or full, and had left, when copied" {
@@ -103,8 +108,8 @@ test "a move is completed even though its other side was empty or full, and had 
 
 test "a move of 0 is applied if the snapshot is from before it, as an increment of 0 is" {
   log: [Change] = [:move(0, 1, 0), :move(0, 1, 0), :increment(0, 0)]
-  expect replay(image_of([11, 11], [(100, 0), (200, 0)]), log).outcomes
-    == [:already_there, :applied, :applied]
+  expect replay(image_of([11, 11], [(100, 0), (200, 0)]), log).missing
+    == [:nothing, :everything, :everything]
 }
 
 test "a move that would overflow a counter is reported" {

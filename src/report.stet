@@ -1,65 +1,92 @@
 // What recovery tells the operator about its replay.
-import ./changes { Change, Position }
+import ./changes { Change, Half, Position }
 import ./recovery { Recovery }
-import ./replay { Image, Outcome }
+import ./replay { Image, Missing }
 
-data Tally { applied: Int = 0, half_applied: Int = 0, already_there: Int = 0 }
+// The summary has a line for each kind of update, under this name and in this order.
+table Kind   | is_listed_if_none: Bool {
+  joins      | true
+  increments | true
+  swaps      | true
+  renumbers  | false
+  leaves     | false
+  rejoins    | false
+  moves      | false
+}
+
+// A refusal isn't an update.
+table kind_of(change: Change) -> Kind? {
+  :join(_, _)      => :joins
+  :increment(_, _) => :increments
+  :swap(_, _)      => :swaps
+  :renumber(_, _)  => :renumbers
+  :leave(_)        => :leaves
+  :rejoin(_, _)    => :rejoins
+  :move(_, _, _)   => :moves
+  :refusal         => none
+}
+
+type Outcome = applied | completed(Half) | already_there
+
+// Only a swap's halves are told apart. A move is applied if either of its halves was missing.
+table outcome_of(update: Change, missing: Missing) -> Outcome {
+  _                | :nothing     => :already_there
+  :swap(first, _)  | :first_half  => :completed(first)
+  :swap(_, second) | :second_half => :completed(second)
+  _                | _            => :applied
+}
+
+data Tally { applied: Int = 0, completed: Int = 0, already_there: Int = 0 }
+
+fn Tally.add(edit self, outcome: Outcome) {
+  match outcome {
+    :applied => @applied += 1
+    :completed(_) => @completed += 1
+    :already_there => @already_there += 1
+  }
+}
 
 pub fn summary(recovered: Recovery) -> Text {
-  var joins = Tally {}, increments = Tally {}, swaps = Tally {}, refusals = Tally {}
-  var renumbers = Tally {}, leaves = Tally {}, rejoins = Tally {}, moves = Tally {}
-  for at, change in recovered.log.changes {
-    edit tally = match change {
-      :join(_, _) => joins
-      :increment(_, _) => increments
-      :swap(_, _) => swaps
-      :renumber(_, _) => renumbers
-      :leave(_) => leaves
-      :rejoin(_, _) => rejoins
-      :move(_, _, _) => moves
-      :refusal => refusals
-    }
-
-    match recovered.outcomes[at] {
-      :applied => tally.applied += 1
-      :first_half_applied | :second_half_applied => tally.half_applied += 1
-      :already_there => tally.already_there += 1
-    }
-  }
-
   log = recovered.log
   records = log.changes.size.with_noun("record", "records")
   torn = log.torn_bytes.with_noun("torn byte", "torn bytes")
-  occasional_lines = renumbers.line_if_any("renumbers")
-    + leaves.line_if_any("leaves")
-    + rejoins.line_if_any("rejoins")
-    + moves.line_if_any("moves")
-    + count_line_if_any("refusals", refusals.already_there)
+  var lines: List<Text> = [
+    "snapshot: {describe_image(recovered.saved.image)}",
+    "log: {records} after position {log.base}, {torn} dropped",
+  ]
+
+  lines.append(tally_lines(log.changes, recovered.missing))
   current = recovered.live.current_count()
-  former_line = count_line_if_any("former subscribers", recovered.live.rows.size - current)
-  """
-    snapshot: {describe_image(recovered.saved.image)}
-    log: {records} after position {log.base}, {torn} dropped
-    joins: {joins.describe(has_halves: false)}
-    increments: {increments.describe(has_halves: false)}
-    swaps: {swaps.describe(has_halves: true)}{occasional_lines}
-    verified: {subscribers(current)}, and each number has one owner{former_line}
-    recovered to position {log.end()}
-    """
+  former = recovered.live.rows.size - current
+  lines.push("verified: {subscribers(current)}, and each number has one owner")
+  if former > 0 { lines.push("former subscribers: {former.with_commas()}") }
+  lines.push("recovered to position {log.end()}")
+  lines.join("\n")
 }
 
-fn Tally.describe(self, has_halves: Bool) -> Text {
-  completed = if has_halves { "{@half_applied.with_commas()} completed, " } else { "" }
-  "{@applied.with_commas()} applied, {completed}{@already_there.with_commas()} already there"
+fn tally_lines(changes: [Change], missing: [Missing]) -> List<Text> {
+  var tallies = List.filled(Kind.all.size, Tally {}), refusals = 0
+  for at, change in changes {
+    match kind_of(change) {
+      some(kind) => tallies[Int(kind)].add(outcome_of(change, missing[at]))
+      none => refusals += 1
+    }
+  }
+
+  var lines = List<Text>()
+  for kind in Kind.all {
+    tally = tallies[Int(kind)]
+    if kind.is_listed_if_none or tally != Tally {} { lines.push(describe_tally(kind, tally)) }
+  }
+
+  if refusals > 0 { lines.push("refusals: {refusals.with_commas()}") }
+  lines
 }
 
-// This and the next begin with a line ending, so that they can be left out with no gap.
-fn Tally.line_if_any(self, label: Str) -> Text {
-  if self == Tally {} { "" } else { "\n{label}: {@describe(has_halves: false)}" }
-}
-
-fn count_line_if_any(label: Str, count: Int) -> Text {
-  if count == 0 { "" } else { "\n{label}: {count.with_commas()}" }
+fn describe_tally(kind: Kind, tally: Tally) -> Text {
+  applied = "{tally.applied.with_commas()} applied, "
+  completed = if kind is :swaps { "{tally.completed.with_commas()} completed, " } else { "" }
+  "{kind.name}: {applied}{completed}{tally.already_there.with_commas()} already there"
 }
 
 fn subscribers(count: Size) -> Text { count.with_noun("subscriber", "subscribers") }
@@ -81,11 +108,11 @@ pub fn details<E>(recovered: Recovery, add: fn([u8]) fails E) {
 
   for at, change in recovered.log.changes {
     position = recovered.log.base + at + 1
-    add("{describe_record(position, change, recovered.outcomes[at])}\n")
+    add(record_line(position, change, recovered.missing[at]))
   }
 }
 
-fn describe_record(position: Position, change: Change, outcome: Outcome) -> Text {
+fn record_line(position: Position, change: Change, missing: Missing) -> Text {
   request = match change {
     :join(_, number) => "join +{number}"
     :increment(id, amount) => "increment {id} {amount}"
@@ -94,20 +121,14 @@ fn describe_record(position: Position, change: Change, outcome: Outcome) -> Text
     :leave(id) => "leave {id}"
     :rejoin(id, number) => "rejoin {id} +{number}"
     :move(from, to, amount) => "move {from} {to} {amount}"
-    :refusal => return "record {position}: refused"
+    :refusal => return "record {position}: refused\n"
   }
 
-  "record {position} ({request}): {describe_outcome(change, outcome)}"
+  "record {position} ({request}): {describe_outcome(outcome_of(change, missing))}\n"
 }
 
-fn describe_outcome(change: Change, outcome: Outcome) -> Text {
-  match outcome {
-    :applied => "applied"
-    :already_there => "already there"
-    :first_half_applied | :second_half_applied => {
-      :swap(first, second) = change else panic("only a swap has halves")
-      half = if outcome is :first_half_applied { first } else { second }
-      "completed by giving +{half.number} to subscriber {half.id}"
-    }
-  }
+table describe_outcome(outcome: Outcome) -> Text {
+  :applied         => "applied"
+  :completed(half) => "completed by giving +{half.number} to subscriber {half.id}"
+  :already_there   => "already there"
 }
