@@ -45,7 +45,7 @@ fn model_step(edit model: Model, update: Update) {
     }
     :swap(first, second) => {
       (a, b) = (find_in(model, first), find_in(model, second))
-      if a == b { fail Refusal.same_subscriber }
+      if a == b { fail Refusal.swap_with_self }
       (model[a].0, model[b].0) = (model[b].0, model[a].0)
     }
     :renumber(who, number) | :rejoin(who, number) => {

@@ -27,7 +27,7 @@ pub table Refusal    | message: Str {
   has_left           | "that subscriber has left"
   has_not_left       | "that subscriber hasn't left"
   counter_full       | "the counter would overflow"
-  same_subscriber    | "a swap needs two different subscribers"
+  swap_with_self     | "a swap needs two different subscribers"
   move_to_self       | "a move needs two different subscribers"
   counter_too_small  | "the counter is too small"
 }
@@ -89,6 +89,27 @@ fn Table.find_current(self, who: Who) -> (Id, PhoneNumber) {
 
 fn Table.check_free(self, number: PhoneNumber) {
   if @owners.has(number) { fail Refusal.number_taken }
+}
+
+// Frees any number that the subscriber had. Only this and `swap_numbers` change who owns a number,
+// and each keeps the index in step with the rows. It's inline so that each caller keeps just the
+// steps that it needs.
+inline fn Table.set_number(edit self, id: Id, number: PhoneNumber?) {
+  proved require id < @rows.size
+  proved require if number is some(wanted) { not @owners.has(wanted) }
+
+  if @rows[id].number is some(freed) { @owners.swap_remove(freed) }
+  @rows[id].number = number
+  if number is some(taken) { @owners[taken] = id }
+}
+
+// Both numbers stay in the index, which is quicker than freeing them and giving them out again.
+fn Table.swap_numbers(edit self, a: Id, b: Id) {
+  proved require a < @rows.size and b < @rows.size
+
+  (@rows[a].number, @rows[b].number) = (@rows[b].number, @rows[a].number)
+  if @rows[a].number is some(number) { @owners[number] = a }
+  if @rows[b].number is some(number) { @owners[number] = b }
 }
 
 // Makes the update, and returns the change to log.
@@ -175,8 +196,8 @@ pub fn Table.apply(edit self, update: Update) -> Change {
     :join(number) => {
       @check_free(number)
       id = @rows.size
-      @rows.push(Row { number, counter: 0 })
-      @owners[number] = id
+      @rows.push(Row { number: none, counter: 0 })
+      @set_number(id, number)
       :join(id, number)
     }
     :increment(who, amount) => {
@@ -188,35 +209,26 @@ pub fn Table.apply(edit self, update: Update) -> Change {
     :swap(one, other) => {
       (a, number_of_a) = @find_current(one)
       (b, number_of_b) = @find_current(other)
-      if a == b { fail Refusal.same_subscriber }
-      first = Half { id: a, number: number_of_b }
-      second = Half { id: b, number: number_of_a }
-      @rows[a].number = first.number
-      @rows[b].number = second.number
-      @owners[first.number] = a
-      @owners[second.number] = b
-      :swap(first, second)
+      if a == b { fail Refusal.swap_with_self }
+      @swap_numbers(a, b)
+      :swap(Half { id: a, number: number_of_b }, Half { id: b, number: number_of_a })
     }
     :renumber(who, number) => {
-      (id, freed) = @find_current(who)
+      (id, _) = @find_current(who)
       @check_free(number)
-      @rows[id].number = number
-      @owners.swap_remove(freed)
-      @owners[number] = id
+      @set_number(id, number)
       :renumber(id, number)
     }
     :leave(who) => {
-      (id, freed) = @find_current(who)
-      @rows[id].number = none
-      @owners.swap_remove(freed)
+      (id, _) = @find_current(who)
+      @set_number(id, none)
       :leave(id)
     }
     :rejoin(who, number) => {
       id = @find(who)
       if @rows[id].number is not none { fail Refusal.has_not_left }
       @check_free(number)
-      @rows[id].number = number
-      @owners[number] = id
+      @set_number(id, number)
       :rejoin(id, number)
     }
     :move(giver, taker, wanted) => {

@@ -17,7 +17,7 @@ test "an update that can't be made is refused, and changes nothing" {
   expect live.apply(:increment(:id(2), 1)) fails Refusal.unknown_subscriber
   expect live.apply(:increment(:id(0), max_count - 4)) fails Refusal.counter_full
   expect live.apply(:swap(:id(0), :id(2))) fails Refusal.unknown_subscriber
-  expect live.apply(:swap(:id(1), :id(1))) fails Refusal.same_subscriber
+  expect live.apply(:swap(:id(1), :id(1))) fails Refusal.swap_with_self
   expect live.apply(:renumber(:id(2), 100)) fails Refusal.unknown_subscriber
   expect live.apply(:renumber(:id(0), each(100, 200))) fails Refusal.number_taken
   expect live.apply(:rejoin(:id(2), 100)) fails Refusal.unknown_subscriber
@@ -93,7 +93,7 @@ test "a number stands for whoever owns it just then, and the change names them b
   expect live.apply(:increment(:owner(100), 4)) fails Refusal.no_owner
   expect live.apply(:renumber(:owner(200), 100)) == :renumber(0, 100)
   expect live.find(:owner(200)) fails Refusal.no_owner
-  expect live.apply(:swap(:id(0), :owner(100))) fails Refusal.same_subscriber
+  expect live.apply(:swap(:id(0), :owner(100))) fails Refusal.swap_with_self
   expect live.rows == [Row { number: 100, counter: 6 }, Row { number: none, counter: 2 }]
 }
 
