@@ -1,6 +1,6 @@
 // The lines that `apply` reads, and the lines that it answers with.
 import ./changes { Change, Count, Id, PhoneNumber, Position, Row }
-import ./subscribers { Amount, Update, Who }
+import ./updates { Amount, Update, Who }
 
 pub const max_line_bytes = 1024  // That counts its ending.
 

@@ -1,5 +1,6 @@
 import ./changes { Half, PhoneNumber }
-import ./subscribers { Refusal, Table, Update }
+import ./subscribers { Refusal, Table }
+import ./updates { Update }
 
 fn rows_of(pairs: [(PhoneNumber?, Int)]) -> List<Row> {
   pairs.map(((number, counter)) => Row { number, counter })

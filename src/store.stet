@@ -7,7 +7,8 @@ import ./history { Run, copy_is_true }
 import ./outgoing { Outgoing, hold_outgoing }
 import ./recovery { Recovery }
 import ./snapshot { Draft, Settings }
-import ./subscribers { Refusal, Table, Update, is_change_for }
+import ./subscribers { Refusal, Table }
+import ./updates { Update, is_change_for }
 
 pub data NotEmpty {}
 

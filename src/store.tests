@@ -4,7 +4,8 @@ import ./changes { Row }
 import ./damage { Damage }
 import ./fixtures { create_table, new_store, open_folder }
 import ./recovery { recover }
-import ./subscribers { Refusal, Who }
+import ./subscribers { Refusal }
+import ./updates { Who }
 
 with Fs, Disk, FileInfo, FileControl = FakeDisk.new()
 

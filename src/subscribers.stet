@@ -1,24 +1,12 @@
-// The subscriber table in memory, and the updates that it takes.
+// The subscriber table in memory. updates.stet defines the rules that its claims name.
 import ./changes {
   Change, Count, Half, Id, PhoneNumber, Row, can_follow, is_table_after, max_count,
 }
-
-// How a request names a subscriber: by id, or as whoever owns a number just then.
-pub type Who = id(Id) | owner(PhoneNumber)
-
-// How much a move takes: so much, or whatever the counter holds just then.
-pub type Amount = exactly(Count) | all
-
-// What a client asks for. The table turns it into a Change, which is what the log keeps. That names
-// subscribers by id alone, since a number may have another owner in the snapshot.
-pub type Update =
-  | join(PhoneNumber)
-  | increment(Who, Count)
-  | swap(Who, Who)
-  | renumber(Who, PhoneNumber)
-  | leave(Who)
-  | rejoin(Who, PhoneNumber)
-  | move(from: Who, to: Who, Amount)
+import ./updates {
+  Update, Who, charge_reaches_just_the_owner, id_of, is_allowed, is_change_for,
+  leavers_stay_as_they_were, move_of_all_leaves_nothing, move_only_shifts_its_amount,
+  number_given_up_is_free, number_is_taken_only_if_asked_for,
+}
 
 pub table Refusal    | message: Str {
   number_taken       | "that number already has an owner"
@@ -114,31 +102,15 @@ fn Table.swap_numbers(edit self, a: Id, b: Id) {
 
 // Makes the update, and returns the change to log.
 pub fn Table.apply(edit self, update: Update) -> Change {
-  claim succeeds == match update {
-    :join(number) => is_free(old @rows, number)
-    :increment(who, amount) => row_of(old @rows, who) is some(row)
-      and row.number is not none
-      and row.counter + amount <= max_count
-    :swap(a, b) => is_current(old @rows, a)
-      and is_current(old @rows, b)
-      and id_of(old @rows, a) != id_of(old @rows, b)
-    :renumber(who, number) => is_current(old @rows, who) and is_free(old @rows, number)
-    :leave(who) => is_current(old @rows, who)
-    :rejoin(who, number) => is_former(old @rows, who) and is_free(old @rows, number)
-    :move(from, to, amount) => row_of(old @rows, from) is some(giver)
-      and row_of(old @rows, to) is some(taker)
-      and giver.number is not none
-      and taker.number is not none
-      and id_of(old @rows, from) != id_of(old @rows, to)
-      and count_of(amount, giver) <= giver.counter
-      and taker.counter + count_of(amount, giver) <= max_count
-  }
-
+  // It's refused just when the rules say so, and then changes nothing.
+  claim succeeds == is_allowed(update, old @rows)
   claim if fails { @rows == old @rows }
 
   // The change is the one that was asked for, and the table has had exactly that change.
   claim if succeeds { is_change_for(result, update, old @rows) }
   claim if succeeds { is_table_after(@rows, old @rows, [result]) }
+
+  // So it's still the table that the log describes, once the change has been added to that.
   claim every base: [Row] {
     every log: [Change] {
       if succeeds and is_table_after(old @rows, base, log) {
@@ -147,50 +119,14 @@ pub fn Table.apply(edit self, update: Update) -> Change {
     }
   }
 
-  // A charge by number goes to that number's owner, once, and to nobody else.
-  claim if succeeds and update is :increment(:owner(number), amount) {
-    every id, row in old @rows {
-      @rows[id].counter == row.counter + if row.number == number { amount } else { 0 }
-    }
-  }
-
-  // What one counter loses by a move, the other gains. No third counter changes, nor any number.
-  claim if succeeds and result is :move(from, to, amount) {
-    @rows.size == old @rows.size
-      and @rows[from].counter == old @rows[from].counter - amount
-      and @rows[to].counter == old @rows[to].counter + amount
-      and every id, row in old @rows {
-        @rows[id].number == row.number and (id == from or id == to or @rows[id] == row)
-      }
-  }
-
-  // A move neither makes nor loses anything, and `all` leaves nothing behind.
-  claim if update is :move(_, _, _) {
-    @rows.sum(row => row.counter) == (old @rows).sum(row => row.counter)
-  }
-
-  claim if succeeds and update is :move(from, _, :all) { row_of(@rows, from)?.counter == 0 }
-
-  // No id is given out again. Someone who has left stays just as they were until they rejoin.
-  claim @rows.size >= old @rows.size
-  claim if succeeds and result is :join(id, _) { id >= old @rows.size }
-  claim every id, row in old @rows {
-    if row.number is none {
-      @rows[id].counter == row.counter
-        and (@rows[id].number is none or (update is :rejoin(:id(named), _) and named == id))
-    }
-  }
-
-  // A number that's given up is free at once, and stays free until an update asks for it.
-  claim if succeeds and update is :leave(who) | :renumber(who, _) {
-    row_of(old @rows, who)?.number is some(freed) and is_free(@rows, freed)
-  }
-
-  claim every number: PhoneNumber {
-    if is_free(old @rows, number) and not is_free(@rows, number) {
-      update is :join(wanted) | :renumber(_, wanted) | :rejoin(_, wanted) and wanted == number
-    }
-  }
+  // These rule out harm, without relying on how a change is defined.
+  claim if succeeds { charge_reaches_just_the_owner(update, old @rows, @rows) }
+  claim if succeeds { move_only_shifts_its_amount(result, old @rows, @rows) }
+  claim if succeeds { move_of_all_leaves_nothing(update, @rows) }
+  claim @rows.size >= old @rows.size  // So no id is given out again.
+  claim leavers_stay_as_they_were(update, old @rows, @rows)
+  claim if succeeds { number_given_up_is_free(update, old @rows, @rows) }
+  claim number_is_taken_only_if_asked_for(update, old @rows, @rows)
 
   match update {
     :join(number) => {
@@ -246,53 +182,5 @@ pub fn Table.apply(edit self, update: Update) -> Change {
       @rows[to].counter += amount
       :move(from, to, amount)
     }
-  }
-}
-
-// Whom a request names, going by the rows alone and not the index.
-spec fn id_of(rows: [Row], who: Who) -> Int? {
-  match who {
-    :id(id) => if id < rows.size { id } else { none }
-    :owner(number) => rows.find_where(row => row.number == number)
-  }
-}
-
-spec fn row_of(rows: [Row], who: Who) -> Row? { rows.get(try id_of(rows, who)) }
-
-spec fn count_of(amount: Amount, giver: Row) -> Int {
-  if amount is :exactly(count) { count } else { giver.counter }
-}
-
-spec fn is_current(rows: [Row], who: Who) -> Bool {
-  row_of(rows, who) is some(row) and row.number is not none
-}
-
-spec fn is_former(rows: [Row], who: Who) -> Bool {
-  row_of(rows, who) is some(row) and row.number is none
-}
-
-spec fn is_free(rows: [Row], number: PhoneNumber) -> Bool {
-  every row in rows { row.number != number }
-}
-
-pub spec fn is_change_for(change: Change, update: Update, rows: [Row]) -> Bool {
-  match update {
-    :join(number) => change is :join(id, given) and id == rows.size and given == number
-    :increment(who, amount) =>
-      change is :increment(id, added) and id_of(rows, who) == id and added == amount
-    :swap(a, b) => change is :swap(first, second)
-      and id_of(rows, a) == first.id
-      and row_of(rows, a)?.number == second.number
-      and id_of(rows, b) == second.id
-      and row_of(rows, b)?.number == first.number
-    :renumber(who, number) =>
-      change is :renumber(id, given) and id_of(rows, who) == id and given == number
-    :leave(who) => change is :leave(id) and id_of(rows, who) == id
-    :rejoin(who, number) =>
-      change is :rejoin(id, given) and id_of(rows, who) == id and given == number
-    :move(giver, taker, amount) => change is :move(from, to, moved)
-      and id_of(rows, giver) == from
-      and id_of(rows, taker) == to
-      and moved == count_of(amount, rows[from])
   }
 }

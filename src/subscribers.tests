@@ -1,3 +1,5 @@
+import ./updates { Amount }
+
 fn two_subscribers() -> Table {
   Table.new([Row { number: 100, counter: 5 }, Row { number: 200, counter: 0 }])
 }
