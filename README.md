@@ -104,8 +104,7 @@ the command or a table that's in use, 3 for a damaged table, and 4 if reading or
 A position that you've been told is on the disk, and it's safe to kill `apply` at any time. Some
 lines may then have been dealt with but not answered. If you began sending at position P, and the
 next run is ready at Q, the first Q − P of your lines that take a position have been dealt with.
-Send what follows them. You needn't have seen any reply, but nobody else may have sent lines since
-P.
+Send what follows them. You needn't have seen any reply, but nobody else may have sent any since P.
 
 This script does that for a file, as in `sh resume.sh demo requests 8`. P is what `ready` said when
 the file was first begun, however many crashes there have been since.

@@ -119,7 +119,7 @@ pub fn Table.apply(edit self, update: Update) -> Change {
     }
   }
 
-  // These rule out harm, without relying on how a change is defined.
+  // These rule out harm, even if there's a slip in how `is_table_after` is defined.
   claim if succeeds { charge_reaches_just_the_owner(update, old @rows, @rows) }
   claim if succeeds { move_only_shifts_its_amount(result, old @rows, @rows) }
   claim if succeeds { move_of_all_leaves_nothing(update, @rows) }
