@@ -233,7 +233,7 @@ only what has been seen. No limit is set on how long an update may wait.
 |-|-|-|-|
 | Increments and swaps among ten million | 64M | 0.5 to 1 ms | 5 to 7 ms |
 | The same | 1G | 0.4 ms | 6 ms |
-| Joins, up to ten million | 64M | 0.2 to 0.4 ms | 160 to 300 ms |
+| Joins, up to ten million | 64M | 0.2 to 0.4 ms | 160 to 340 ms |
 
 ## Limits
 - **A table can't be dumped or safely copied while `apply` runs.** Nor may its files be moved then,
@@ -246,8 +246,8 @@ only what has been seen. No limit is set on how long an update may wait.
 - **A stray file named `log.` and 12 digits can be taken for damage.** Move it out of the folder.
 - **`apply t < f >> f` never ends,** since it reads its own replies and refuses each.
 - **One pause isn't spread out.** The index of numbers doubles whenever the count of numbers in use
-  first reaches a power of two, and updates wait for that. It has taken 25 to 60 ms at 2.1 million,
-  50 to 160 ms at 4.2 million and 105 to 300 ms at 8.4 million.
+  first reaches a power of two, and updates wait for that. It has taken 25 to 85 ms at 2.1 million,
+  50 to 175 ms at 4.2 million and 105 to 340 ms at 8.4 million, where 220 to 300 ms is common.
 - **With a small budget, a reply can wait for several whole snapshots.** Lines that arrive together
   are answered together, after all their shares of the copying.
 - **Those who have left keep their rows,** in memory and in each snapshot. So every `join` makes the
